@@ -1,0 +1,47 @@
+# Notes
+
+## Open questions
+The brief leaves these open. Each says what the app does for now.
+
+- **What if the landlord's new limits would leave someone's start outside them?** Moving that start would change it with no game confirmed, so those limits are refused.
+- **Who is champion if several people have the longest start?** They share the title. That's likely if the longest start allowed is easy to reach.
+- **Can a landlord confirm their own win?** Yes, since the brief lets the landlord confirm any game. The game shows who confirmed it.
+- **Once a turn is taken back, can the one before it be?** Yes, since that's now the latest.
+- **Must a game end on a double?** No. The brief asks only for exactly zero, so a player may also be left on 1.
+
+## Rules that must always hold
+
+### Who may see and do what
+- A **visitor** can only join, sign in or reset a password.
+- A **newcomer** has joined, and sees only their own account until the landlord lets them in.
+- A **regular** sees every player's name, game and start, and plays their own games.
+- A **landlord** is a regular who also runs the seasons, lets people in, and can confirm, call off or take back the latest turn of any game.
+- Only a landlord sees email addresses.
+- No two people have the same name.
+
+### Games
+- A game begins from each player's current start, and only once the person challenged has accepted.
+- Nobody is in two games at once, so a win always counts before the winner's next game.
+- Players take turns, and each enters only their own.
+- Nobody goes below zero. A turn that would scores nothing, and play passes on.
+- The first player on exactly zero has won, and nobody throws after that.
+- A turn that's sent twice counts once.
+- Only the latest turn can be taken back, by whoever threw it or the landlord.
+- Only the loser or the landlord can confirm a game, and only once it's won.
+- Nobody escapes a loss by calling a game off. Once it's accepted, that takes both players or the landlord.
+- A game that's confirmed or called off never changes.
+
+### Starts and seasons
+- A start changes only when that player's game is confirmed, and once for each game.
+- A win raises a start by the landlord's step, and a loss lowers it, as far as the limits allow.
+- Every start is within its season's limits.
+- Only the landlord opens a season, sets its limits or ends it.
+- One season runs at a time, and one that has ended never changes.
+- The champion is whoever has the longest start when the season ends.
+
+## Other rules
+- A turn's total has to be one that three darts can score, so 179 is refused.
+- Everyone begins each season on its opening start. That can be corrected until the season's first challenge.
+- Only someone who has played a confirmed game in a season can lead it or win it.
+- A season can't end while a game is open.
+- A request to call a game off lapses at the next turn or take-back.

@@ -1,0 +1,44 @@
+// How a result moves a start, and who that leaves as champion.
+import ./scoring { Start }
+
+pub type Step = Int where 1 <= it <= 999, "Choose a step from 1 to 999."
+
+// What the landlord sets for a season.
+pub data Limits {
+  shortest: Start = 201,
+  opening: Start = 301,
+  longest: Start = 701,
+  win_step: Step = 20,
+  loss_step: Step = 20,
+}
+  where shortest <= opening <= longest,
+    "The opening start has to be between the shortest and the longest."
+
+pub fn Limits.allow(self, start: Start) -> Bool { @shortest <= start <= @longest }
+
+pub fn Limits.next_start(self, start: Start, has_won: Bool) -> Start {
+  claim @shortest <= result <= @longest
+  claim if @allow(start) {
+    result
+      == if has_won { min(start + @win_step, @longest) } else { max(start - @loss_step, @shortest) }
+  }
+
+  // Winning never makes the next game easier, and losing never makes it harder.
+  claim if @allow(start) {
+    if has_won { result >= start } else { result <= start }
+  }
+
+  moved: Int = if has_won { start + @win_step } else { start - @loss_step }
+  moved.clamp(@shortest, @longest)
+}
+
+// Returns whoever has the longest start. If there are several, they share the lead.
+pub fn leaders(starts: Map<Text, Start>) -> List<Text> {
+  claim every player: Text {
+    result.has(player)
+      == (starts.get(player) is some(own) and every _, other in starts { other <= own })
+  }
+
+  longest = starts.values().max()
+  starts.keys().filter(player => starts.get(player) == longest)
+}

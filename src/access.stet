@@ -15,6 +15,14 @@ pub fn as_regular(user: User) -> Viewer {
   Viewer { id: user.id, is_landlord: user.role >= Role.landlord.rank() }
 }
 
+pub fn as_landlord(user: User) -> Viewer {
+  claim succeeds == (user.role >= Role.landlord.rank())
+
+  viewer = as_regular(user)
+  if not viewer.is_landlord { fail calls.forbidden("Only the landlord can do that.") }
+  viewer
+}
+
 // ## Players
 
 // This is all that a newcomer may see.
@@ -27,4 +35,21 @@ fn State.player_name(self, id: Str) -> UserName { @players.get(id)?.name else "S
 
 pub fn State.regulars(self, _viewer: Viewer) -> List<(Text, Player)> {
   @players.all().to_list().filter(((_, player)) => player.is_regular)
+}
+
+// ## Seasons
+
+pub fn State.season(self, _viewer: Viewer, number: Int) -> Season {
+  @seasons.get(number) else fail calls.not_found("There's no such season.")
+}
+
+// This is also the number of the latest one.
+pub fn State.season_count(self, _viewer: Viewer) -> Int { @seasons.size() }
+
+pub fn State.running_season(self, _viewer: Viewer) -> Int? {
+  if @is_running(@seasons.size()) { @seasons.size() } else { none }
+}
+
+fn State.is_running(self, number: Int) -> Bool {
+  @seasons.get(number) is some(season) and season.ended is none
 }

@@ -2,15 +2,17 @@ import server/access_test { Customer }
 import server/scenarios { anonymous }
 import server/two_worlds
 import ./account { joined, signed_in }
+import ./helpers { open_season }
 import ./main { play }
 import ./people { invited }
+import ./seasons
 
 // The regulars share one board, so what this checks is the roles: that a newcomer is refused
 // everything but their own account, and a regular whatever is the landlord's. It finds each export
 // by itself.
 test "each route refuses those who may not use it" with scenarios {
   set_time_limit(5m)
-  access_test.run(play, set_up_users, [
+  access_test.run(play_in_season, set_up_users, [
     :shared("/_calls/account/join"),
     :shared("/_calls/reset/*"),
     :shared("/_calls/board/*"),
@@ -22,7 +24,7 @@ test "each route refuses those who may not use it" with scenarios {
 test "only the landlord can tell what a regular's email address is" with scenarios {
   set_time_limit(5m)
   two_worlds.run(play, worlds => {
-    (landlord, (bo, _)) = (signed_in("landlord"), invited("bo"))
+    (landlord, (bo, _)) = (open_season(), invited("bo"))
     _ = worlds.secretly_either(
       owner: landlord,
       outsiders: [bo, anonymous()],
@@ -36,16 +38,28 @@ test "only the landlord can tell what a regular's email address is" with scenari
 const only_for_regulars =
   "/_calls/* except /_calls/account/* /_calls/reset/* /_calls/session /_calls/sign_out"
 
+fn play_in_season(scene: fn()) {
+  play(() => {
+    _ = open_season()
+    scene()
+  })
+}
+
 // This is called for each of two users, on one server.
 fn set_up_users(name: Str) -> Customer {
   ((user, _), landlord) = (invited(name), signed_in("landlord"))
+  if landlord.send(Server.seasons.latest()) is some(latest) {
+    landlord.send(Server.seasons.end(latest.number))
+  }
+
+  _ = open_season()
   (newcomer, signed_out) = (joined("new-{name}"), joined("old-{name}"))
   expect signed_out.post("/_calls/sign_out", "").status() == 204
   (leaver, leaver_id) = invited("left-{name}", :landlord)
   Customer {
     people: [user],
     staff: [copy landlord],
-    staff_only: ["/_calls/people/*"],
+    staff_only: ["/_calls/people/*", "/_calls/seasons/*"],
     refused: [(signed_out, "/_calls/account/me"), (newcomer, only_for_regulars)],
     leavers: [(leaver, landlord.new_call(Server.people.set_disabled(leaver_id, true)))],
   }

@@ -4,15 +4,18 @@ import ./scoring { Start }
 pub type Step = Int where 1 <= it <= 999, "Choose a step from 1 to 999."
 
 // What the landlord sets for a season.
-pub data Limits {
-  shortest: Start = 201,
-  opening: Start = 301,
-  longest: Start = 701,
-  win_step: Step = 20,
-  loss_step: Step = 20,
-}
+pub data Limits { shortest: Start, opening: Start, longest: Start, win_step: Step, loss_step: Step }
   where shortest <= opening <= longest,
     "The opening start has to be between the shortest and the longest."
+
+// What's suggested for the first season.
+pub const usual_limits = Limits {
+  shortest: 201,
+  opening: 301,
+  longest: 701,
+  win_step: 20,
+  loss_step: 20,
+}
 
 pub fn Limits.allow(self, start: Start) -> Bool { @shortest <= start <= @longest }
 

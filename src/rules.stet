@@ -8,17 +8,40 @@ pub State is saved_state.Stored {
   staff_role = Role.landlord.rank()
 
   fn rules(before: State, after: State, edit tx: Tx) {
-    State { players } = after
-    is_landlord = tx.role >= Role.landlord.rank()
-
-    only_own_name = players.all_changes(before.players, (id, was, now) => {
-      id == tx.user_id and now?.is_regular == (was?.is_regular else false)
-    })
+    // A new table won't compile until it's listed here, as a reminder to give it rules.
+    State { players: _, seasons: _ } = after
 
     kept_players = tx.keeps_rule(
       "only the landlord lets people in, or changes someone else's name",
-      is_landlord or only_own_name,
+      is_by_landlord(tx) or changes_only_own_name(before, after, tx),
     )
     proved require kept_players
+
+    kept_landlord = tx.keeps_rule(
+      "only the landlord opens, changes or ends a season",
+      after.seasons.all_changes(before.seasons, (_, _, _) => is_by_landlord(tx)),
+    )
+    proved require kept_landlord
+
+    kept_seasons = tx.keeps_rule(
+      "one season runs at a time, and one that has ended never changes",
+      seasons_run_in_turn(before, after),
+    )
+    proved require kept_seasons
   }
+}
+
+fn is_by_landlord(tx: Tx) -> Bool { tx.role >= Role.landlord.rank() }
+
+fn changes_only_own_name(before: State, after: State, tx: Tx) -> Bool {
+  after.players.all_changes(before.players, (id, was, now) => {
+    id == tx.user_id and now?.is_regular == (was?.is_regular else false)
+  })
+}
+
+fn seasons_run_in_turn(before: State, after: State) -> Bool {
+  after.seasons.all_changes(before.seasons, (number, was, now) => {
+    if was is some(season) { return season.ended is none and now is not none }
+    number == before.seasons.size() + 1 and not before.is_running(number - 1)
+  })
 }

@@ -8,6 +8,7 @@ import server/backend { Staff, User }
 import server/members
 import server/saved_state { Tx }
 import server/store
+import ./handicap { Limits }
 import ./roles { Role }
 
 // A form shows the message that follows each `where`.
@@ -27,10 +28,19 @@ PlayerIndexes is store.Indexes<Text, Player> {
   }
 }
 
+pub type SeasonName = Text
+  where not unicode.trim(it).is_empty() and it.char_count() <= 40,
+    "Enter a name of up to 40 characters."
+
+pub data Season { name: SeasonName, limits: Limits, opened: Moment, ended: Moment? = none }
+
 // The tables are private, so other modules can only read them through access.stet.
 pub type State {
   // By account id.
   players: store.Table<Text, Player, store.InMemory, PlayerIndexes> = store.Table(),
+
+  // By number, from 1.
+  seasons: store.Table<Int, Season> = store.Table(),
 }
 
 pub State is store.Tables
@@ -74,3 +84,11 @@ pub fn State.set_regular(edit self, id: Str, is_regular: Bool) {
 }
 
 pub fn State.remove_player(edit self, id: Str) { @players.remove(id) }
+
+pub fn State.add_season(edit self, take season: Season) {
+  @seasons.insert(@seasons.size() + 1, season)
+}
+
+pub fn State.put_season(edit self, number: Int, take season: Season) {
+  @seasons.put(number, season)
+}

@@ -30,3 +30,33 @@ test "only the landlord lets people in, or changes someone else's name" {
   expect before.allows("lou", db => db.players.put("di", let_in))
   expect not before.allows(each("di", "ann"), db => db.players.put("di", let_in))
 }
+
+// ## Seasons
+
+fn winter() -> Season {
+  Season { name: "Winter", limits: handicap.usual_limits, opened: Moment.epoch() }
+}
+
+fn pub_in_season() -> State {
+  var sample = pub_with_regulars()
+  sample.put_season(1, winter())
+  sample
+}
+
+fn State.end_winter(edit self) { @put_season(1, Season { ..winter(), ended: Moment.epoch() }) }
+
+test "only the landlord opens, changes or ends a season" {
+  expect pub_with_regulars().allows("lou", db => db.put_season(1, winter()))
+  expect not pub_with_regulars().allows("ann", db => db.put_season(1, winter()))
+  expect pub_in_season().allows("lou", db => db.end_winter())
+  expect not pub_in_season().allows("ann", db => db.end_winter())
+}
+
+test "one season runs at a time, and one that has ended never changes" {
+  var before = pub_in_season()
+  expect not before.allows("lou", db => db.put_season(each(2, 3), winter()))
+  before.end_winter()
+  expect before.allows("lou", db => db.put_season(2, winter()))
+  expect not before.allows("lou", db => db.put_season(1, winter()))
+  expect not before.allows("lou", db => db.seasons.remove(1))
+}

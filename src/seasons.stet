@@ -1,0 +1,50 @@
+// How the landlord opens a season, changes its limits and ends it.
+import calls { Edit }
+import server/backend { Now, User }
+import ./handicap { Limits }
+import ./state { as_landlord, Season, SeasonName, State, Viewer }
+
+pub data Terms { name: SeasonName, limits: Limits }
+
+// The latest season, as the landlord's screen shows it.
+pub data LatestSeason { number: Int, terms: Terms, has_ended: Bool }
+
+fn Terms.new(season: Season) -> Terms { Terms { name: season.name, limits: season.limits } }
+
+export query latest(user: User, db: State) -> LatestSeason? {
+  viewer = as_landlord(user)
+  number = db.season_count(viewer)
+  if number == 0 { return none }
+  season = db.season(viewer, number)
+  LatestSeason { number, terms: Terms(season), has_ended: season.ended is not none }
+}
+
+export mutation open(user: User, now: Now, edit db: State, terms: Terms) {
+  viewer = as_landlord(user)
+  if db.running_season(viewer) is not none {
+    fail calls.invalid("A season is already running. End that one first.")
+  }
+
+  season = Season { name: terms.name, limits: terms.limits, opened: now }
+  db.add_season(season)
+}
+
+export mutation change(user: User, edit db: State, number: Int, typed: Edit<Terms>) -> Terms {
+  viewer = as_landlord(user)
+  season = unfinished_season(db, viewer, number)
+  terms = typed.over(Terms(season))
+  db.put_season(number, Season { ..season, name: terms.name, limits: terms.limits })
+  terms
+}
+
+export mutation end(user: User, now: Now, edit db: State, number: Int) {
+  viewer = as_landlord(user)
+  season = unfinished_season(db, viewer, number)
+  db.put_season(number, Season { ..season, ended: now })
+}
+
+fn unfinished_season(db: State, viewer: Viewer, number: Int) -> Season {
+  season = db.season(viewer, number)
+  if season.ended is not none { fail calls.invalid("{season.name} has already ended.") }
+  season
+}

@@ -9,7 +9,7 @@ pub State is saved_state.Stored {
 
   fn rules(before: State, after: State, edit tx: Tx) {
     // A new table won't compile until it's listed here, as a reminder to give it rules.
-    State { players: _, seasons: _ } = after
+    State { players: _, seasons: _, games: _ } = after
 
     kept_players = tx.keeps_rule(
       "only the landlord lets people in, or changes someone else's name",
@@ -28,6 +28,30 @@ pub State is saved_state.Stored {
       seasons_run_in_turn(before, after),
     )
     proved require kept_seasons
+
+    kept_challenges = tx.keeps_rule(
+      "a game begins as one regular's challenge to another, if neither is in a game",
+      all_new_games(before, after, game => is_fair_challenge(after, game, tx)),
+    )
+    proved require kept_challenges
+
+    kept_history = tx.keeps_rule(
+      "a game keeps its players and starts, and once it's over it never changes",
+      after.games.all_changes(before.games, (_, was, now) => keeps_its_history(was, now)),
+    )
+    proved require kept_history
+
+    kept_turns = tx.keeps_rule(
+      "players enter their own turns in order, and only the latest is taken back",
+      all_edited_games(before, after, (was, now) => turns_are_fair(was, now, tx)),
+    )
+    proved require kept_turns
+
+    kept_stages = tx.keeps_rule(
+      "only those who may accept, confirm or call off a game do so",
+      all_edited_games(before, after, (was, now) => stage_is_fair(was, now, tx)),
+    )
+    proved require kept_stages
   }
 }
 

@@ -28,11 +28,8 @@ pub fn Turn.points_for(self, side: Side) -> Int {
 pub fn points_scored(turns: [Turn], side: Side) -> Int { turns.sum(turn => turn.points_for(side)) }
 
 // Only the turns are kept, so what's left can't disagree with them.
-pub type Leg {
-  pub readonly starts: Pair<Start>,
-  pub readonly first: Side,
-  pub readonly turns: List<Turn> = [],
-} where points_scored(turns, :home) <= starts.home and points_scored(turns, :away) <= starts.away
+pub data Leg { starts: Pair<Start>, first: Side, turns: List<Turn> = [] }
+  where points_scored(turns, :home) <= starts.home and points_scored(turns, :away) <= starts.away
 
 pub fn Leg.new(starts: Pair<Start>, first: Side) -> Leg { Leg { starts, first } }
 

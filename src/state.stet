@@ -1,5 +1,5 @@
 // What the server saves. access.stet says who may see it, and rules.stet how it may change.
-part access, rules
+part access, rules, game_rules
 
 import calls
 import error
@@ -8,8 +8,10 @@ import server/backend { Staff, User }
 import server/members
 import server/saved_state { Tx }
 import server/store
+import ./game { Game }
 import ./handicap { Limits }
 import ./roles { Role }
+import ./scoring { Side, Start }
 
 // A form shows the message that follows each `where`.
 pub type UserName = Text
@@ -34,6 +36,22 @@ pub type SeasonName = Text
 
 pub data Season { name: SeasonName, limits: Limits, opened: Moment, ended: Moment? = none }
 
+data GameIndexes {
+  season: store.Index<Int>,
+  open_in_season: store.Index<Int>,
+  open_for_player: store.Index<Text>,
+}
+
+GameIndexes is store.Indexes<Text, Game> {
+  fn add_keys(edit self, _id: Text, game: Game) {
+    @season.add(game.season)
+    if not game.is_open() { return }
+    @open_in_season.add(game.season)
+    @open_for_player.add(game.players.home)
+    @open_for_player.add(game.players.away)
+  }
+}
+
 // The tables are private, so other modules can only read them through access.stet.
 pub type State {
   // By account id.
@@ -41,6 +59,9 @@ pub type State {
 
   // By number, from 1.
   seasons: store.Table<Int, Season> = store.Table(),
+
+  // By id, which sorts them in the order that they began.
+  games: store.Table<Text, Game, store.InMemory, GameIndexes> = store.Table(),
 }
 
 pub State is store.Tables
@@ -92,3 +113,6 @@ pub fn State.add_season(edit self, take season: Season) {
 pub fn State.put_season(edit self, number: Int, take season: Season) {
   @seasons.put(number, season)
 }
+
+pub fn State.add_game(edit self, id: Str, take game: Game) { @games.insert(id, game) }
+pub fn State.put_game(edit self, id: Str, take game: Game) { @games.put(id, game) }

@@ -1,6 +1,10 @@
 // These tests break each rule in rules.stet on purpose. The mutations never do, so nothing else
 // would notice if a rule were weakened or removed.
 
+import ../share/darts { Total }
+import ./game { Confirmation, Stage }
+import ./scoring { leg_after, Pair }
+
 // Ann, Bo and Cy are regulars.
 fn pub_with_regulars() -> State {
   var sample = State {}
@@ -59,4 +63,101 @@ test "one season runs at a time, and one that has ended never changes" {
   expect before.allows("lou", db => db.put_season(2, winter()))
   expect not before.allows("lou", db => db.put_season(1, winter()))
   expect not before.allows("lou", db => db.seasons.remove(1))
+}
+
+// ## Games
+
+fn challenge(home: Str, away: Str) -> Game {
+  Game {
+    season: 1,
+    players: Pair { home, away },
+    began: Moment.epoch(),
+    leg: leg_after(301, 301, []),
+  }
+}
+
+// Ann is playing Bo, and threw first.
+fn pub_after(totals: [Total], stage: Stage = :playing) -> State {
+  var sample = pub_in_season()
+  sample.add_game("game", Game {
+    ..challenge("ann", "bo"),
+    stage,
+    leg: leg_after(301, 301, totals),
+  })
+
+  sample
+}
+
+fn State.edit_game(edit self, change: fn(edit Game)) { _ = @games.update("game", change) }
+
+fn State.confirm_anns_win(edit self, by: Str) {
+  confirmation = Confirmation { by, at: Moment.epoch(), next_starts: Pair { home: 321, away: 281 } }
+  @edit_game(game => game.move_to(:confirmed(confirmation)))
+}
+
+test "a game begins as one regular's challenge to another, if neither is in a game" {
+  (before, fair) = (pub_in_season(), challenge("ann", "bo"))
+  expect before.allows("ann", db => db.add_game("new", fair))
+  expect not before.allows("cy", db => db.add_game("new", fair))
+  expect not before.allows("ann", db => db.add_game("new", challenge("ann", "stranger")))
+  expect not before.allows("ann", db => db.add_game("new", Game { ..fair, stage: :playing }))
+  expect not before.allows("ann", db => db.add_game("new", Game { ..fair, season: 2 }))
+  expect not pub_after([]).allows("cy", db => db.add_game("new", challenge("cy", "bo")))
+  expect not pub_after([]).allows("bo", db => db.add_game("new", challenge("bo", "cy")))
+}
+
+test "a game keeps its players and starts, and once it's over it never changes" {
+  before = pub_after([])
+  expect not before.allows("lou", db => db.games.remove("game"))
+  expect not before.allows("lou", db => db.edit_game(game => { game.players.away = "cy" }))
+  expect not before.allows("lou", db => db.edit_game(game => { game.leg = leg_after(9, 301, []) }))
+  over = pub_after([], :called_off("lou"))
+  expect not over.allows("lou", db => db.edit_game(game => { game.revision += 1 }))
+}
+
+test "players enter their own turns, in order" {
+  expect pub_after([60]).allows("bo", db => db.edit_game(game => game.throw(45)))
+  expect not pub_after([60]).allows(each("ann", "lou"), db => db.edit_game(game => game.throw(45)))
+  expect not pub_after([], :challenged).allows("ann", db => db.edit_game(game => game.throw(45)))
+}
+
+test "a turn always makes a new revision, so that a copy of it is out of date" {
+  expect not pub_after([60]).allows("bo", db => db.edit_game(game => game.leg.throw(45)))
+}
+
+test "only the latest turn is taken back, by its thrower or the landlord" {
+  before = pub_after([60, 45])
+  expect before.allows(each("bo", "lou"), db => db.edit_game(game => game.take_back()))
+  expect not before.allows(each("ann", "cy"), db => db.edit_game(game => game.take_back()))
+  rewritten =
+    each(leg_after(301, 301, []), leg_after(301, 301, [100, 45]), leg_after(301, 301, [45]))
+  expect not before.allows(each("ann", "lou"), db => db.edit_game(game => {
+    game.leg = rewritten
+    game.revision += 1
+  }))
+}
+
+test "only the person challenged accepts" {
+  before = pub_after([], :challenged)
+  expect before.allows("bo", db => db.edit_game(game => game.move_to(:playing)))
+  expect not before.allows(each("ann", "lou"), db => db.edit_game(game => game.move_to(:playing)))
+}
+
+test "only the loser or the landlord confirms, once the game is won" {
+  who = each("ann", "bo", "cy", "lou")
+  expect pub_after([180, 0, 121]).allows(who, db => db.confirm_anns_win(who))
+    == (who is "bo" | "lou")
+  expect not pub_after([180, 0, 120]).allows(who, db => db.confirm_anns_win(who))
+}
+
+test "it takes both players or the landlord to call off a game that's been accepted" {
+  who = each("ann", "bo", "cy", "lou")
+  var before = pub_after([180])
+  expect before.allows(who, db => db.edit_game(game => game.move_to(:called_off(who))))
+    == (who == "lou")
+  expect before.allows(who, db => db.edit_game(game => { game.wants_to_stop = :away }))
+    == (who == "bo")
+  before.edit_game(game => { game.wants_to_stop = :away })
+  expect before.allows(who, db => db.edit_game(game => game.move_to(:called_off(who))))
+    == (who is "ann" | "lou")
 }

@@ -1,0 +1,90 @@
+// What the rules about games in rules.stet mean. These judge a change by the rows before and after
+// it. They don't call the code that decides whether to make one, so a slip there can't pass here.
+part of state
+
+fn all_new_games(before: State, after: State, rule: fn(Game) -> Bool) -> Bool {
+  after.games.all_changes(before.games, (_, was, now) => {
+    if was is none and now is some(added) { rule(added) } else { true }
+  })
+}
+
+fn all_edited_games(before: State, after: State, rule: fn(Game, Game) -> Bool) -> Bool {
+  after.games.all_changes(before.games, (_, was, now) => {
+    if was is some(earlier) and now is some(later) { rule(earlier, later) } else { true }
+  })
+}
+
+fn is_fair_challenge(after: State, game: Game, tx: Tx) -> Bool {
+  after.is_running(game.season)
+    and is_by(game, :home, tx)
+    and game.stage is :challenged
+    and game.leg.turns.is_empty()
+    and may_enter(after, game, :home)
+    and may_enter(after, game, :away)
+}
+
+fn may_enter(after: State, game: Game, side: Side) -> Bool {
+  player_id = game.players.get(side)
+  after.players.get(player_id)?.is_regular == true
+    and after.games.count_by(it => it.open_for_player, player_id) <= 1
+}
+
+fn keeps_its_history(before: Game?, after: Game?) -> Bool {
+  was = before else return true
+  now = after else return false
+  was.is_open()
+    and now.season == was.season
+    and now.players == was.players
+    and now.leg.starts == was.leg.starts
+    and now.leg.first == was.leg.first
+}
+
+fn turns_are_fair(was: Game, now: Game, tx: Tx) -> Bool {
+  if now.leg.turns == was.leg.turns { return now.revision >= was.revision }
+  was.stage is :playing
+    and now.stage is :playing
+    and now.revision > was.revision
+    and (adds_own_turn(was, now, tx) or takes_back_latest(was, now, tx))
+}
+
+fn adds_own_turn(was: Game, now: Game, tx: Tx) -> Bool {
+  added = now.leg.turns.last() else return false
+  now.leg.turns[..now.leg.turns.size - 1] == was.leg.turns
+    and was.leg.winner() is none
+    and added.side == was.leg.thrower()
+    and added.is_bust == (added.total > was.leg.left(added.side))
+    and is_by(was, added.side, tx)
+}
+
+fn takes_back_latest(was: Game, now: Game, tx: Tx) -> Bool {
+  latest = was.leg.turns.last() else return false
+  now.leg.turns == was.leg.turns[..was.leg.turns.size - 1]
+    and (is_by(was, latest.side, tx) or is_by_landlord(tx))
+}
+
+fn stage_is_fair(was: Game, now: Game, tx: Tx) -> Bool {
+  if now.wants_to_stop is some(side) and was.wants_to_stop != side and not is_by(was, side, tx) {
+    return false
+  }
+
+  if now.stage == was.stage { return true }
+  match now.stage {
+    :challenged => false
+    :playing => is_by(was, :away, tx)
+    :confirmed(confirmation) => confirmation.by == tx.user_id and may_confirm(was, tx)
+    :called_off(by) => by == tx.user_id and may_call_off(was, tx)
+  }
+}
+
+fn may_confirm(game: Game, tx: Tx) -> Bool {
+  winner = game.leg.winner() else return false
+  is_by(game, winner.other(), tx) or is_by_landlord(tx)
+}
+
+fn may_call_off(game: Game, tx: Tx) -> Bool {
+  if is_by_landlord(tx) { return true }
+  if game.stage is :challenged { return is_by(game, :home, tx) or is_by(game, :away, tx) }
+  game.wants_to_stop is some(side) and is_by(game, side.other(), tx)
+}
+
+fn is_by(game: Game, side: Side, tx: Tx) -> Bool { game.players.get(side) == tx.user_id }

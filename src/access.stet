@@ -53,3 +53,38 @@ pub fn State.running_season(self, _viewer: Viewer) -> Int? {
 fn State.is_running(self, number: Int) -> Bool {
   @seasons.get(number) is some(season) and season.ended is none
 }
+
+// ## Games
+
+pub fn State.game(self, _viewer: Viewer, id: Str) -> Game {
+  @games.get(id) else fail calls.not_found("There's no such game.")
+}
+
+// This counts challenges too, even those that were declined.
+pub fn State.has_games(self, _viewer: Viewer, season: Int) -> Bool {
+  @games.count_by(it => it.season, season) > 0
+}
+
+pub fn State.has_open_games(self, _viewer: Viewer, season: Int) -> Bool {
+  @games.count_by(it => it.open_in_season, season) > 0
+}
+
+// ## Starts
+
+pub fn State.start(self, viewer: Viewer, season: Int, player_id: Str) -> Start {
+  opening = @season(viewer, season).limits.opening
+  @starts.get((season, player_id))?.start else opening
+}
+
+// What the players' starts would become if this open game were confirmed now.
+pub fn State.next_starts(self, viewer: Viewer, game: Game, winner: Side) -> Pair<Start> {
+  limits = @season(viewer, game.season).limits
+  Pair {
+    home: limits.next_start(@start(viewer, game.season, game.players.home), winner is :home),
+    away: limits.next_start(@start(viewer, game.season, game.players.away), winner is :away),
+  }
+}
+
+pub fn State.starts_would_fit(self, _viewer: Viewer, season: Int, limits: Limits) -> Bool {
+  @starts.all().under(season).values().all(moved => limits.allow(moved.start))
+}

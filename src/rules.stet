@@ -9,7 +9,7 @@ pub State is saved_state.Stored {
 
   fn rules(before: State, after: State, edit tx: Tx) {
     // A new table won't compile until it's listed here, as a reminder to give it rules.
-    State { players: _, seasons: _, games: _ } = after
+    State { players: _, seasons: _, games: _, starts: _ } = after
 
     kept_players = tx.keeps_rule(
       "only the landlord lets people in, or changes someone else's name",
@@ -52,6 +52,41 @@ pub State is saved_state.Stored {
       all_edited_games(before, after, (was, now) => stage_is_fair(was, now, tx)),
     )
     proved require kept_stages
+
+    kept_current = tx.keeps_rule(
+      "a game begins from each player's current start",
+      all_new_games(before, after, game => has_current_starts(after, game)),
+    )
+    proved require kept_current
+
+    kept_starts = tx.keeps_rule(
+      "a start changes only when that player's game is confirmed",
+      starts_wait_for_confirmation(before, after) and openings_stay_fixed(before, after),
+    )
+    proved require kept_starts
+
+    kept_steps = tx.keeps_rule(
+      "confirming a game raises the winner's start and lowers the loser's",
+      all_edited_games(before, after, (_, game) => moves_both_starts(before, after, game)),
+    )
+    proved require kept_steps
+  }
+
+  // A release also tests these on the rows that it starts with.
+  fn invariants(before: State, after: State, edit checks: saved_state.Checks) {
+    kept_limits = checks.keeps_rule(
+      "every start is within its season's limits",
+      new_starts_fit(before, after) and new_limits_fit(before, after),
+    )
+    proved require kept_limits
+
+    kept_ending = checks.keeps_rule(
+      "a season doesn't end while a game is open",
+      after.seasons.all_changes(before.seasons, (number, _, now) => {
+        now?.ended is none or after.games.count_by(it => it.open_in_season, number) == 0
+      }),
+    )
+    proved require kept_ending
   }
 }
 

@@ -33,6 +33,14 @@ export mutation change(user: User, edit db: State, number: Int, typed: Edit<Term
   viewer = as_landlord(user)
   season = unfinished_season(db, viewer, number)
   terms = typed.over(Terms(season))
+  if terms.limits.opening != season.limits.opening and db.has_games(viewer, number) {
+    fail calls.invalid("The opening start can't change once the season's first challenge is made.")
+  }
+
+  if not db.starts_would_fit(viewer, number, terms.limits) {
+    fail calls.invalid("Someone's start is already outside those limits. Only a game can move it.")
+  }
+
   db.put_season(number, Season { ..season, name: terms.name, limits: terms.limits })
   terms
 }
@@ -40,6 +48,10 @@ export mutation change(user: User, edit db: State, number: Int, typed: Edit<Term
 export mutation end(user: User, now: Now, edit db: State, number: Int) {
   viewer = as_landlord(user)
   season = unfinished_season(db, viewer, number)
+  if db.has_open_games(viewer, number) {
+    fail calls.invalid("A game is still open. Confirm it or call it off first.")
+  }
+
   db.put_season(number, Season { ..season, ended: now })
 }
 

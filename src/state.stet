@@ -1,5 +1,5 @@
 // What the server saves. access.stet says who may see it, and rules.stet how it may change.
-part access, rules, game_rules
+part access, rules, game_rules, start_rules
 
 import calls
 import error
@@ -8,10 +8,10 @@ import server/backend { Staff, User }
 import server/members
 import server/saved_state { Tx }
 import server/store
-import ./game { Game }
+import ./game { Confirmation, Game }
 import ./handicap { Limits }
 import ./roles { Role }
-import ./scoring { Side, Start }
+import ./scoring { Pair, Side, Start }
 
 // A form shows the message that follows each `where`.
 pub type UserName = Text
@@ -52,6 +52,9 @@ GameIndexes is store.Indexes<Text, Game> {
   }
 }
 
+// A player's start in a season, and the game that last moved it.
+data MovedStart { start: Start, game_id: Text }
+
 // The tables are private, so other modules can only read them through access.stet.
 pub type State {
   // By account id.
@@ -62,6 +65,9 @@ pub type State {
 
   // By id, which sorts them in the order that they began.
   games: store.Table<Text, Game, store.InMemory, GameIndexes> = store.Table(),
+
+  // By season and player. Someone with no confirmed game has no row, and is on the opening start.
+  starts: store.Table<(Int, Text), MovedStart> = store.Table(),
 }
 
 pub State is store.Tables
@@ -116,3 +122,13 @@ pub fn State.put_season(edit self, number: Int, take season: Season) {
 
 pub fn State.add_game(edit self, id: Str, take game: Game) { @games.insert(id, game) }
 pub fn State.put_game(edit self, id: Str, take game: Game) { @games.put(id, game) }
+
+// This is the only code that writes a start.
+pub fn State.confirm_game(edit self, viewer: Viewer, id: Str, winner: Side, at: Moment) {
+  var game = @game(viewer, id)
+  next_starts = @next_starts(viewer, game, winner)
+  @starts.put((game.season, game.players.home), MovedStart { start: next_starts.home, game_id: id })
+  @starts.put((game.season, game.players.away), MovedStart { start: next_starts.away, game_id: id })
+  game.move_to(:confirmed(Confirmation { by: viewer.id, at, next_starts }))
+  @games.put(id, game)
+}

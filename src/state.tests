@@ -2,8 +2,8 @@
 // would notice if a rule were weakened or removed.
 
 import ../share/darts { Total }
-import ./game { Confirmation, Stage }
-import ./scoring { leg_after, Pair }
+import ./game { Stage }
+import ./scoring { leg_after }
 
 // Ann, Bo and Cy are regulars.
 fn pub_with_regulars() -> State {
@@ -93,6 +93,12 @@ fn State.edit_game(edit self, change: fn(edit Game)) { _ = @games.update("game",
 fn State.confirm_anns_win(edit self, by: Str) {
   confirmation = Confirmation { by, at: Moment.epoch(), next_starts: Pair { home: 321, away: 281 } }
   @edit_game(game => game.move_to(:confirmed(confirmation)))
+  @move_start("ann", 321)
+  @move_start("bo", 281)
+}
+
+fn State.move_start(edit self, player_id: Str, start: Start) {
+  @starts.put((1, player_id), MovedStart { start, game_id: "game" })
 }
 
 test "a game begins as one regular's challenge to another, if neither is in a game" {
@@ -160,4 +166,51 @@ test "it takes both players or the landlord to call off a game that's been accep
   before.edit_game(game => { game.wants_to_stop = :away })
   expect before.allows(who, db => db.edit_game(game => game.move_to(:called_off(who))))
     == (who is "ann" | "lou")
+}
+
+test "a season doesn't end while a game is open" {
+  expect not pub_after([], each(Stage.challenged, Stage.playing))
+    .allows("lou", db => db.end_winter())
+  expect pub_after([], :called_off("bo")).allows("lou", db => db.end_winter())
+}
+
+// ## Starts
+
+fn State.edit_limits(edit self, change: fn(edit Limits)) {
+  _ = @seasons.update(1, season => change(edit season.limits))
+}
+
+test "a game begins from each player's current start" {
+  leg = each(leg_after(281, 301, []), leg_after(301, 321, []))
+  expect not pub_in_season()
+    .allows("ann", db => db.add_game("new", Game { ..challenge("ann", "bo"), leg }))
+}
+
+test "a start changes only when that player's game is confirmed" {
+  var before = pub_after([180, 0, 121])
+  expect not before.allows("lou", db => db.move_start("ann", 321))
+  expect not before.allows("lou", db => db.edit_limits(limits => { limits.opening = 401 }))
+  expect not before.allows("lou", db => {
+    db.confirm_anns_win("lou")
+    db.move_start("cy", 321)
+  })
+
+  before.confirm_anns_win("bo")
+  expect not before.allows("lou", db => db.move_start("ann", 341))
+}
+
+test "confirming a game raises the winner's start and lowers the loser's" {
+  (player_id, wrong_start) = (each("ann", "bo"), each(261, 301, 341))
+  expect not pub_after([180, 0, 121]).allows("bo", db => {
+    db.confirm_anns_win("bo")
+    db.move_start(player_id, wrong_start)
+  })
+}
+
+test "every start is within its season's limits" {
+  var before = pub_after([180, 0, 121])
+  before.confirm_anns_win("bo")
+  expect before.allows("lou", db => db.edit_limits(limits => { limits.longest = 321 }))
+  expect not before.allows("lou", db => db.edit_limits(limits => { limits.longest = 320 }))
+  expect not before.allows("lou", db => db.edit_limits(limits => { limits.shortest = 282 }))
 }

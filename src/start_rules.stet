@@ -1,0 +1,64 @@
+// What the rules about starts in rules.stet mean.
+part of state
+
+fn State.start_for(self, game: Game, side: Side) -> Start? {
+  if @starts.get((game.season, game.players.get(side))) is some(moved) { return moved.start }
+  @seasons.get(game.season)?.limits.opening
+}
+
+fn has_current_starts(after: State, game: Game) -> Bool {
+  after.start_for(game, :home) == game.leg.starts.home
+    and after.start_for(game, :away) == game.leg.starts.away
+}
+
+fn starts_wait_for_confirmation(before: State, after: State) -> Bool {
+  after.starts.all_changes(before.starts, (key, _, now) => {
+    (season, player_id) = key
+    moved = now else return false
+    game = after.games.get(moved.game_id) else return false
+    before.games.get(moved.game_id)?.stage is some(:playing)
+      and game.stage is :confirmed(_)
+      and game.season == season
+      and game.side_of(player_id) is not none
+  })
+}
+
+// Changing the opening start would change the start of everyone who has yet to play.
+fn openings_stay_fixed(before: State, after: State) -> Bool {
+  after.seasons.all_changes(before.seasons, (number, was, now) => {
+    was is none
+      or was?.limits.opening == now?.limits.opening
+      or after.games.count_by(it => it.season, number) == 0
+  })
+}
+
+fn moves_both_starts(before: State, after: State, game: Game) -> Bool {
+  moves_start(before, after, game, :home) and moves_start(before, after, game, :away)
+}
+
+fn moves_start(before: State, after: State, game: Game, side: Side) -> Bool {
+  :confirmed(confirmation) = game.stage else return true
+  season = after.seasons.get(game.season) else return false
+  start = before.start_for(game, side) else return false
+  next = season.limits.next_start(start, has_won: game.leg.winner() == side)
+  after.start_for(game, side) == next and confirmation.next_starts.get(side) == next
+}
+
+fn new_starts_fit(before: State, after: State) -> Bool {
+  after.starts.all_changes(before.starts, (key, _, now) => {
+    moved = now else return true
+    after.seasons.get(key.0) is some(season) and is_within(season.limits, moved)
+  })
+}
+
+fn new_limits_fit(before: State, after: State) -> Bool {
+  after.seasons.all_changes(before.seasons, (number, was, now) => {
+    (some(earlier), some(season)) = (was, now) else return true
+    season.limits == earlier.limits
+      or after.starts.all().under(number).values().all(moved => is_within(season.limits, moved))
+  })
+}
+
+fn is_within(limits: Limits, moved: MovedStart) -> Bool {
+  limits.shortest <= moved.start <= limits.longest
+}

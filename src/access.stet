@@ -1,5 +1,5 @@
-// Who may see what. State's tables are private, so queries and mutations get their rows from these
-// functions, and don't test the caller themselves.
+// Who may see and do what. State's tables are private, so queries and mutations get their rows from
+// these functions, and don't test the caller themselves.
 part of state
 
 // A caller who has been let in. Only this module can make one, so a query can't skip the check.
@@ -28,10 +28,15 @@ pub fn as_landlord(user: User) -> Viewer {
 // This is all that a newcomer may see.
 pub fn State.own_name(self, user: User) -> UserName { @player_name(user.id) }
 
+pub fn State.name_of(self, _viewer: Viewer, id: Str) -> Text { @player_name(id) }
 pub fn State.name_on_account(self, _landlord: Staff, id: Str) -> Text { @player_name(id) }
 
 // A player's row only goes if their invitation is withdrawn.
 fn State.player_name(self, id: Str) -> UserName { @players.get(id)?.name else "Someone who left" }
+
+pub fn State.is_regular(self, _viewer: Viewer, id: Str) -> Bool {
+  @players.get(id)?.is_regular == true
+}
 
 pub fn State.regulars(self, _viewer: Viewer) -> List<(Text, Player)> {
   @players.all().to_list().filter(((_, player)) => player.is_regular)
@@ -58,6 +63,35 @@ fn State.is_running(self, number: Int) -> Bool {
 
 pub fn State.game(self, _viewer: Viewer, id: Str) -> Game {
   @games.get(id) else fail calls.not_found("There's no such game.")
+}
+
+pub fn Viewer.refusal(self, game: Game, action: Action) -> Str? {
+  referee.refusal(game, Asker { side: game.side_of(@id), is_landlord: @is_landlord }, action)
+}
+
+// Returns the game if it's still as the viewer saw it, and they may do this to it.
+pub fn State.game_for(self, viewer: Viewer, seen: Seen<Stamp>, action: Action) -> Game {
+  id = seen.value.id
+  game = @game(viewer, id)
+
+  // For a game that's over, the referee's reason is the more useful one.
+  if game.is_open() {
+    seen.check_unchanged(Stamp { id, revision: game.revision }, message: moved_on)
+  }
+
+  if viewer.refusal(game, action) is some(reason) { fail calls.forbidden(reason) }
+  game
+}
+
+const moved_on =
+  "The game had moved on before that arrived, so it changed nothing. Check the score."
+
+pub fn State.is_in_game(self, _viewer: Viewer, player_id: Str) -> Bool {
+  @games.count_by(it => it.open_for_player, player_id) > 0
+}
+
+pub fn State.open_game_of(self, _viewer: Viewer, player_id: Str) -> Text? {
+  @games.all_with_key(it => it.open_for_player, player_id).keys().first()
 }
 
 // This counts challenges too, even those that were declined.

@@ -2,10 +2,10 @@ import server/access_test { Customer }
 import server/scenarios { anonymous }
 import server/two_worlds
 import ./account { joined, signed_in }
-import ./helpers { open_season }
+import ./helpers { beat, challenged, game_after, open_season, regular }
 import ./main { play }
+import ./moves
 import ./people { invited }
-import ./seasons
 
 // The regulars share one board, so what this checks is the roles: that a newcomer is refused
 // everything but their own account, and a regular whatever is the landlord's. It finds each export
@@ -16,6 +16,8 @@ test "each route refuses those who may not use it" with scenarios {
     :shared("/_calls/account/join"),
     :shared("/_calls/reset/*"),
     :shared("/_calls/board/*"),
+    :shared("/_calls/games/details"),
+    :shared("/_calls/moves/challenge"),
   ])
 }
 
@@ -48,16 +50,15 @@ fn play_in_season(scene: fn()) {
 // This is called for each of two users, on one server.
 fn set_up_users(name: Str) -> Customer {
   ((user, _), landlord) = (invited(name), signed_in("landlord"))
-  if landlord.send(Server.seasons.latest()) is some(latest) {
-    landlord.send(Server.seasons.end(latest.number))
-  }
-
-  _ = open_season()
   (newcomer, signed_out) = (joined("new-{name}"), joined("old-{name}"))
   expect signed_out.post("/_calls/sign_out", "").status() == 204
   (leaver, leaver_id) = invited("left-{name}", :landlord)
+  rival = regular("rival-{name}")
+  beat(rival, user)
+  user.send(Server.moves.call_off(challenged(rival, user).seen()))
+  _ = game_after(rival, user, [60, 45])
   Customer {
-    people: [user],
+    people: [user, rival],
     staff: [copy landlord],
     staff_only: ["/_calls/people/*", "/_calls/seasons/*"],
     refused: [(signed_out, "/_calls/account/me"), (newcomer, only_for_regulars)],

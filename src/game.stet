@@ -24,7 +24,18 @@ pub data Game {
   wants_to_stop: Side? = none,
 } where players.home != players.away
 
+// Which game a call is for, and how far it had got on the caller's screen.
+pub data Stamp { id: Text, revision: Int }
+
 pub fn Game.is_open(self) -> Bool { @stage is :challenged | :playing }
+
+pub fn Game.closed_by(self) -> Text? {
+  match @stage {
+    :confirmed(confirmation) => confirmation.by
+    :called_off(by) => by
+    :challenged | :playing => none
+  }
+}
 
 pub fn Game.side_of(self, player_id: Str) -> Side? {
   claim if result is some(side) {

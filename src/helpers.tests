@@ -1,8 +1,13 @@
 // What the scenes share.
-import calls { ExportCall }
+import calls { ExportCall, Seen }
 import server/scenarios { TestClient }
+import ../share/darts { Total }
 import ./account { signed_in }
+import ./game { Stamp }
+import ./games { Details }
 import ./handicap { Limits }
+import ./moves
+import ./people { invited }
 import ./seasons { Terms }
 
 // The steps differ, so that a test notices if one is used for the other. One turn can win a game.
@@ -25,4 +30,40 @@ pub fn open_season(name: Str = "Winter") -> TestClient {
 pub fn refusal(caller: TestClient, call: ExportCall<()>) -> Text {
   caller.send(call) catch error { return error.message }
   ""
+}
+
+pub fn regular(name: Str) -> TestClient { invited(name).0 }
+pub fn id_of(person: TestClient) -> Text { person.send(Server.account.me()).id }
+
+// A game that a test plays by calling the server. The home side throws first.
+pub data Fixture { id: Text, home: TestClient, away: TestClient }
+
+pub fn challenged(home: TestClient, away: TestClient) -> Fixture {
+  Fixture { id: home.send(Server.moves.challenge(id_of(away), :home)), home, away }
+}
+
+pub fn game_after(home: TestClient, away: TestClient, totals: [Total]) -> Fixture {
+  fixture = challenged(home, away)
+  away.send(Server.moves.accept(fixture.seen()))
+  for i, total in totals {
+    thrower = if i % 2 == 0 { home } else { away }
+    thrower.send(Server.moves.throw(fixture.seen(), total))
+  }
+
+  fixture
+}
+
+// The winner goes out in one turn, and the loser confirms it.
+pub fn beat(winner: TestClient, loser: TestClient) {
+  fixture = game_after(winner, loser, [])
+  winner.send(Server.moves.throw(fixture.seen(), fixture.left().0))
+  loser.send(Server.moves.confirm(fixture.seen()))
+}
+
+pub fn Fixture.details(self) -> Details { @home.send(Server.games.details(@id)) }
+pub fn Fixture.seen(self) -> Seen<Stamp> { Seen.of(@details().stamp) }
+
+pub fn Fixture.left(self) -> (Int, Int) {
+  scores = @details().summary.scores
+  (scores.home.left, scores.away.left)
 }

@@ -10,14 +10,16 @@ import ./roles { Role }
 // Returns someone whom the landlord has invited, and their account's id.
 pub fn invited(name: Str, role: Role = :regular) -> (TestClient, Text) {
   (landlord, since) = (signed_in("landlord"), checkpoint())
-  landlord.send(Server.people.invite(name, "{name}@example.com", role))
+  landlord.send(Server.people.invite(name, address_of(name), role))
   anonymous().send(Server.reset.set_password(mailed_code(name, since), "a-password"))
   (signed_in(name), id_of(landlord, name))
 }
 
+fn address_of(name: Str) -> Text { "{name.lower_ascii()}@example.com" }
+
 fn id_of(landlord: TestClient, name: Str) -> Text {
   everyone = landlord.send(Server.people.list())
-  copy (everyone.first_where(it => it.email == "{name}@example.com") else panic("not listed")).id
+  copy (everyone.first_where(it => it.email == address_of(name)) else panic("not listed")).id
 }
 
 test "the landlord invites another, demotes them, and bars them" with scenarios, test_tabs {

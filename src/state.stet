@@ -1,15 +1,16 @@
 // What the server saves. access.stet says who may see it, and rules.stet how it may change.
 part access, rules, game_rules, start_rules
 
-import calls
+import calls { Seen }
 import error
 import unicode
 import server/backend { Staff, User }
 import server/members
 import server/saved_state { Tx }
 import server/store
-import ./game { Confirmation, Game }
+import ./game { Confirmation, Game, Stamp }
 import ./handicap { Limits }
+import ./referee { Action, Asker }
 import ./roles { Role }
 import ./scoring { Pair, Side, Start }
 

@@ -1,0 +1,104 @@
+// What the page is shown of a game.
+import server/backend { User }
+import ./game { Game, Stamp }
+import ./referee { Action }
+import ./scoring { Leg, Pair, Side, Turn }
+import ./state { as_regular, State, Viewer }
+
+pub type Phase = challenged | playing | won | confirmed | called_off
+
+// `next_start` is there once the game is won, though it only takes effect when that's confirmed.
+pub data Score { player_id: Text, name: Text, start: Int, left: Int, next_start: Int? }
+
+// `thrower` is whoever throws next, for as long as there's a turn to come.
+pub data Summary {
+  key id: Text,
+  phase: Phase,
+  began: Moment,
+  scores: Pair<Score>,
+  thrower: Side?,
+  winner: Side?,
+}
+
+// A turn as it's chalked up, with what it left.
+pub data ChalkLine { total: Int, is_bust: Bool, left: Int }
+
+pub data Details {
+  summary: Summary,
+  stamp: Stamp,
+  season_name: Text,
+  chalk: Pair<List<ChalkLine>>,
+  latest: Turn?,
+  taken_back: Turn?,
+  wants_to_stop: Side?,
+  closed_by: Text?,  // the name of whoever confirmed it or called it off
+  my_side: Side?,
+  my_actions: List<Action>,
+}
+
+export query details(user: User, db: State, id: Text) -> Details {
+  viewer = as_regular(user)
+  game = db.game(viewer, id)
+  Details {
+    summary: summarize(db, viewer, id, game),
+    stamp: Stamp { id, revision: game.revision },
+    season_name: db.season(viewer, game.season).name,
+    chalk: Pair { home: chalk_up(game.leg, :home), away: chalk_up(game.leg, :away) },
+    latest: game.leg.turns.last(),
+    taken_back: game.taken_back,
+    wants_to_stop: game.wants_to_stop,
+    closed_by: game.closed_by().map(closer => db.name_of(viewer, closer)),
+    my_side: game.side_of(viewer.id),
+    my_actions: Action.all.filter(action => viewer.refusal(game, action) is none),
+  }
+}
+
+// The id of the game that the user is in, if there is one.
+export query mine(user: User, db: State) -> Text? { db.open_game_of(as_regular(user), user.id) }
+
+pub fn summarize(db: State, viewer: Viewer, id: Str, game: Game) -> Summary {
+  phase = phase_of(game)
+  Summary {
+    id,
+    phase,
+    began: game.began,
+    scores: Pair { home: score(db, viewer, game, :home), away: score(db, viewer, game, :away) },
+    thrower: if phase is :challenged | :playing { game.leg.thrower() } else { none },
+    winner: if phase is :won | :confirmed { game.leg.winner() } else { none },
+  }
+}
+
+fn phase_of(game: Game) -> Phase {
+  match game.stage {
+    :challenged => :challenged
+    :playing => if game.leg.winner() is none { :playing } else { :won }
+    :confirmed(_) => :confirmed
+    :called_off(_) => :called_off
+  }
+}
+
+fn score(db: State, viewer: Viewer, game: Game, side: Side) -> Score {
+  player_id = game.players.get(side)
+  Score {
+    player_id,
+    name: db.name_of(viewer, player_id),
+    start: game.leg.starts.get(side),
+    left: game.leg.left(side),
+    next_start: match (game.stage, game.leg.winner()) {
+      (:confirmed(confirmation), _) => confirmation.next_starts.get(side)
+      (:playing, some(winner)) => db.next_starts(viewer, game, winner).get(side)
+      else => none
+    },
+  }
+}
+
+fn chalk_up(leg: Leg, side: Side) -> List<ChalkLine> {
+  var lines = List<ChalkLine>(), left: Int = leg.starts.get(side)
+  for turn in leg.turns {
+    if turn.side != side { continue }
+    left -= turn.points_for(side)
+    lines.push(ChalkLine { total: turn.total, is_bust: turn.is_bust, left })
+  }
+
+  lines
+}

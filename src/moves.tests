@@ -1,0 +1,125 @@
+// These scenes call the server directly, as anyone could.
+import server/scenarios
+import ./account { joined }
+import ./helpers { beat, challenged, game_after, id_of, open_season, refusal, regular }
+import ./main { play }
+
+with scenarios
+
+test "a game is played to zero, and the next begins from the moved starts" {
+  play(() => {
+    (_, ann, bo) = (open_season(), regular("Ann"), regular("Bo"))
+    fixture = game_after(ann, bo, [60, 26, 42, 75])
+    expect fixture.left() == (41, 0)
+    expect refusal(ann, Server.moves.throw(fixture.seen(), 41)) == "This game has been won."
+    ann.send(Server.moves.confirm(fixture.seen()))
+    expect challenged(ann, bo).left() == (86, 131)
+  })
+}
+
+test "starts stop at the landlord's limits" {
+  play(() => {
+    (_, ann, bo) = (open_season(), regular("Ann"), regular("Bo"))
+    for _ in 0..3 { beat(ann, bo) }
+    expect challenged(ann, bo).left() == (151, 81)
+  })
+}
+
+test "a challenge needs a season, and two regulars who are both free" {
+  play(() => {
+    (ann, bo, cy) = (regular("Ann"), regular("Bo"), regular("Cy"))
+    expect challenged(ann, bo) fails e and e.message.starts_with("No season is running.")
+    _ = open_season()
+    expect challenged(ann, ann) fails e and e.message == "You can't play against yourself."
+    expect challenged(ann, joined("Di")) fails e and e.message == "Only regulars can play."
+
+    // Ann has won, but can't play again on her old start while that waits to be confirmed.
+    _ = game_after(ann, bo, [101])
+    expect challenged(ann, cy) fails e and e.message.starts_with("You're already in a game.")
+    expect challenged(cy, bo) fails e and e.message == "Bo is already in a game."
+  })
+}
+
+test "nobody throws until the person challenged accepts, and they can decline" {
+  play(() => {
+    (_, ann, bo) = (open_season(), regular("Ann"), regular("Bo"))
+    seen = challenged(ann, bo).seen()
+    expect refusal(ann, Server.moves.throw(seen, 60)) == "This challenge hasn't been accepted yet."
+    expect refusal(ann, Server.moves.accept(seen)).starts_with("Only the person who was challenged")
+    bo.send(Server.moves.call_off(seen))
+    expect refusal(bo, Server.moves.accept(seen)) == "This game has been called off."
+    expect challenged(bo, ann).left() == (101, 101)
+  })
+}
+
+test "nobody enters a turn that isn't theirs, or one that three darts can't score" {
+  play(() => {
+    (landlord, ann, bo, cy) = (open_season(), regular("Ann"), regular("Bo"), regular("Cy"))
+    fixture = game_after(ann, bo, [60])
+    turn = Server.moves.throw(fixture.seen(), 41)
+    expect refusal(ann, turn) == "It isn't your turn."
+    expect refusal(landlord, turn) == "It isn't your turn."
+    expect refusal(cy, turn) == "You aren't playing in this game."
+    for total in [-1, 179, 181] {
+      body = "\{\"seen\":\{\"id\":\"{fixture.id}\",\"revision\":2},\"total\":{total}}"
+      expect bo.post("/_calls/moves/throw", body).contains("Three darts can't score that.")
+    }
+
+    expect fixture.left() == (41, 101)
+  })
+}
+
+test "only the latest turn is taken back, by its thrower or the landlord" {
+  play(() => {
+    (landlord, ann, bo) = (open_season(), regular("Ann"), regular("Bo"))
+    fixture = game_after(ann, bo, [60, 45])
+    expect refusal(ann, Server.moves.take_back(fixture.seen())).starts_with("Only the latest turn")
+    bo.send(Server.moves.take_back(fixture.seen()))
+    expect fixture.left() == (41, 101)
+    landlord.send(Server.moves.take_back(fixture.seen()))
+    expect fixture.left() == (101, 101)
+    expect refusal(ann, Server.moves.take_back(fixture.seen())) == "There's no turn to take back."
+  })
+}
+
+test "the winner can't confirm a game, but the landlord can, and then it's final" {
+  play(() => {
+    (landlord, ann, bo) = (open_season(), regular("Ann"), regular("Bo"))
+    fixture = game_after(ann, bo, [100, 0])
+    expect refusal(landlord, Server.moves.confirm(fixture.seen()))
+      == "Nobody has won this game yet."
+    ann.send(Server.moves.throw(fixture.seen(), 1))
+    confirming = Server.moves.confirm(fixture.seen())
+    expect refusal(ann, confirming) == "Only the loser or the landlord can confirm a game."
+    expect refusal(regular("Cy"), confirming) == "You aren't playing in this game."
+    landlord.send(confirming)
+
+    is_final = "This game has already been confirmed."
+    expect refusal(bo, confirming) == is_final
+    expect refusal(ann, Server.moves.take_back(fixture.seen())) == is_final
+    expect refusal(landlord, Server.moves.call_off(fixture.seen())) == is_final
+    expect challenged(ann, bo).left() == (131, 86)
+  })
+}
+
+test "the loser can't call a game off alone, and one that's called off moves no start" {
+  play(() => {
+    (_, ann, bo) = (open_season(), regular("Ann"), regular("Bo"))
+    seen = game_after(ann, bo, [101]).seen()
+    expect refusal(bo, Server.moves.call_off(seen)).starts_with("It takes both players")
+    bo.send(Server.moves.ask_to_stop(seen))
+    expect refusal(bo, Server.moves.call_off(seen)).starts_with("It takes both players")
+    ann.send(Server.moves.call_off(seen))
+    expect challenged(ann, bo).left() == (101, 101)
+  })
+}
+
+test "a request to stop lapses at the next turn, so it can't be used to wipe out a later win" {
+  play(() => {
+    (_, ann, bo) = (open_season(), regular("Ann"), regular("Bo"))
+    fixture = game_after(ann, bo, [])
+    ann.send(Server.moves.ask_to_stop(fixture.seen()))
+    ann.send(Server.moves.throw(fixture.seen(), 101))
+    expect refusal(bo, Server.moves.call_off(fixture.seen())).starts_with("It takes both players")
+  })
+}

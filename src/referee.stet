@@ -1,0 +1,81 @@
+// Who may do what to a game. The mutations and the game's screen both ask this, so the page offers
+// only what the server would allow.
+import ./game { Game }
+import ./scoring { Side }
+
+pub type Action = accept | throw | take_back | confirm | ask_to_stop | call_off
+
+// `side` is none for someone who isn't playing in this game.
+pub data Asker { side: Side?, is_landlord: Bool }
+
+// Returns why the asker may not do this now, or none if they may.
+pub fn refusal(game: Game, asker: Asker, action: Action) -> Str? {
+  // The saved data's rules would all hold if everything were refused, so these say what's allowed.
+  spec is_playing = game.stage is :playing
+  claim if action is :throw {
+    (result is none)
+      == (is_playing and game.leg.winner() is none and asker.side == game.leg.thrower())
+  }
+
+  claim if action is :confirm {
+    (result is none)
+      == (is_playing
+        and game.leg.winner() is some(winner)
+        and (asker.side == winner.other() or asker.is_landlord))
+  }
+
+  // An onlooker can't touch a game, and a player can't walk out of one that's going badly.
+  claim if asker.side is none and not asker.is_landlord { result is not none }
+  claim if action is :call_off and is_playing and not asker.is_landlord and result is none {
+    game.wants_to_stop is not none and game.wants_to_stop != asker.side
+  }
+
+  if game.stage is :confirmed(_) { return "This game has already been confirmed." }
+  if game.stage is :called_off(_) { return "This game has been called off." }
+  if asker.side is none and not asker.is_landlord { return "You aren't playing in this game." }
+  if game.stage is :challenged { return challenge_refusal(action, asker.side) }
+  match action {
+    :accept => "This game has already begun."
+    :throw => throw_refusal(game, asker)
+    :take_back => take_back_refusal(game, asker)
+    :confirm => confirm_refusal(game, asker)
+    :ask_to_stop => ask_to_stop_refusal(game, asker)
+    :call_off => call_off_refusal(game, asker)
+  }
+}
+
+table challenge_refusal(action: Action, side: Side?) -> Str? {
+  :accept   | some(:away) => none
+  :accept   | _           => "Only the person who was challenged can accept."
+  :call_off | _           => none
+  _         | _           => "This challenge hasn't been accepted yet."
+}
+
+fn throw_refusal(game: Game, asker: Asker) -> Str? {
+  if game.leg.winner() is not none { return "This game has been won." }
+  if asker.side != game.leg.thrower() { return "It isn't your turn." }
+  none
+}
+
+fn take_back_refusal(game: Game, asker: Asker) -> Str? {
+  latest = game.leg.turns.last() else return "There's no turn to take back."
+  if asker.side == latest.side or asker.is_landlord { return none }
+  "Only the latest turn can be taken back, and that isn't yours."
+}
+
+fn confirm_refusal(game: Game, asker: Asker) -> Str? {
+  winner = game.leg.winner() else return "Nobody has won this game yet."
+  if asker.side == winner.other() or asker.is_landlord { return none }
+  "Only the loser or the landlord can confirm a game."
+}
+
+fn ask_to_stop_refusal(game: Game, asker: Asker) -> Str? {
+  if asker.is_landlord { return "The landlord can call a game off without asking." }
+  if game.wants_to_stop is not none { return "One of you has already asked to call it off." }
+  none
+}
+
+fn call_off_refusal(game: Game, asker: Asker) -> Str? {
+  if asker.is_landlord or asker.side == game.wants_to_stop?.other() { return none }
+  "It takes both players or the landlord to call a game off."
+}

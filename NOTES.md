@@ -43,5 +43,6 @@ The brief leaves these open. Each says what the app does for now.
 - A turn's total has to be one that three darts can score, so 179 is refused.
 - Everyone begins each season on its opening start. That can be corrected until the season's first challenge.
 - Only someone who has played a confirmed game in a season can lead it or win it.
+- A game moves starts by the limits that apply when it's confirmed.
 - A season can't end while a game is open.
 - A request to call a game off lapses at the next turn or take-back.

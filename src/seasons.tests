@@ -1,6 +1,7 @@
-import server/scenarios
-import ./helpers { open_season, refusal, test_limits }
+import server/scenarios { TestClient }
+import ./helpers { beat, challenged, game_after, open_season, refusal, regular, test_limits }
 import ./main { play }
+import ./moves
 import ./people { invited }
 
 with scenarios
@@ -38,5 +39,49 @@ test "a regular can't open, change or end a season" {
     change = Server.seasons.change(1, Edit.of(winter(), winter(handicap.usual_limits)))
     expect ann.send(change) fails e and e.kind is :forbidden
     expect refusal(ann, Server.seasons.end(1)) == "Only the landlord can do that."
+  })
+}
+
+// Returns why the landlord is refused, or "" if they aren't.
+fn change_limits(landlord: TestClient, limits: Limits) -> Text {
+  change = Server.seasons.change(1, Edit.of(winter(), winter(limits)))
+  _ = landlord.send(change) catch error { return error.message }
+  ""
+}
+
+test "new limits can't move anyone's start, or leave it outside them" {
+  play(() => {
+    (landlord, ann, bo) = (open_season(), regular("Ann"), regular("Bo"))
+    beat(ann, bo)
+    outside = "Someone's start is already outside those limits. Only a game can move it."
+    expect change_limits(landlord, Limits { ..test_limits, longest: 130 }) == outside
+    expect change_limits(landlord, Limits { ..test_limits, shortest: 87 }) == outside
+    expect change_limits(landlord, Limits { ..test_limits, opening: 111 })
+      .starts_with("The opening")
+    expect change_limits(landlord, Limits { ..test_limits, shortest: 86, longest: 131 }) == ""
+    expect challenged(ann, bo).left() == (131, 86)
+  })
+}
+
+test "a game moves starts by the steps that apply when it's confirmed" {
+  play(() => {
+    (landlord, ann, bo) = (open_season(), regular("Ann"), regular("Bo"))
+    fixture = game_after(ann, bo, [101])
+    expect change_limits(landlord, Limits { ..test_limits, win_step: 5 }) == ""
+    bo.send(Server.moves.confirm(fixture.seen()))
+    expect challenged(ann, bo).left() == (106, 86)
+  })
+}
+
+test "a season ends once its games are over, and everyone begins the next one level" {
+  play(() => {
+    (landlord, ann, bo) = (open_season(), regular("Ann"), regular("Bo"))
+    fixture = game_after(ann, bo, [101])
+    expect refusal(landlord, Server.seasons.end(1)).starts_with("A game is still open.")
+    landlord.send(Server.moves.confirm(fixture.seen()))
+    landlord.send(Server.seasons.end(1))
+    expect challenged(ann, bo) fails e and e.message.starts_with("No season is running.")
+    _ = open_season("Spring")
+    expect challenged(ann, bo).left() == (101, 101)
   })
 }

@@ -1,0 +1,120 @@
+// What a game comes to when calls are repeated, late or simultaneous, or the server fails.
+import tasks
+import server/scenarios { kill, start }
+import ./helpers { challenged, game_after, id_of, open_season, refusal, regular }
+import ./main { play }
+import ./moves
+import ./seasons
+
+with scenarios
+
+const moved_on =
+  "The game had moved on before that arrived, so it changed nothing. Check the score."
+
+test "a turn sent twice counts once, even when it's that player's turn again" {
+  play(() => {
+    (_, ann, bo) = (open_season(), regular("Ann"), regular("Bo"))
+    fixture = game_after(ann, bo, [])
+    turn = Server.moves.throw(fixture.seen(), 26)
+    ann.send(turn)
+    expect refusal(ann, turn) == moved_on
+    bo.send(Server.moves.throw(fixture.seen(), 45))
+    expect refusal(ann, turn) == moved_on
+    expect fixture.left() == (75, 56)
+  })
+}
+
+test "a late copy of a turn doesn't undo its take-back" {
+  play(() => {
+    (_, ann, bo) = (open_season(), regular("Ann"), regular("Bo"))
+    fixture = game_after(ann, bo, [])
+    turn = Server.moves.throw(fixture.seen(), 26)
+    ann.send(turn)
+    ann.send(Server.moves.take_back(fixture.seen()))
+    expect refusal(ann, turn) == moved_on
+    expect fixture.left() == (101, 101)
+  })
+}
+
+test "a win that's been taken back can't be confirmed from a screen that still shows it" {
+  play(() => {
+    (_, ann, bo) = (open_season(), regular("Ann"), regular("Bo"))
+    fixture = game_after(ann, bo, [101])
+    confirming = Server.moves.confirm(fixture.seen())
+    ann.send(Server.moves.take_back(fixture.seen()))
+    expect refusal(bo, confirming) == moved_on
+  })
+}
+
+test "if the thrower and the landlord take back a turn at once, only that one goes" {
+  play(() => {
+    (landlord, ann, bo) = (open_season(), regular("Ann"), regular("Bo"))
+    fixture = game_after(ann, bo, [60, 45])
+    (callers, call) = ([bo, landlord], Server.moves.take_back(fixture.seen()))
+    _ = simulate(only: [], () => tasks.map_index(2, i => callers[i].post_call(call)))
+    expect fixture.left() == (41, 101)
+  })
+}
+
+test "if the loser and the landlord confirm at once, the starts move once" {
+  play(() => {
+    (landlord, ann, bo) = (open_season(), regular("Ann"), regular("Bo"))
+    call = Server.moves.confirm(game_after(ann, bo, [101]).seen())
+    callers = [bo, landlord]
+    _ = simulate(only: [], () => tasks.map_index(2, i => callers[i].post_call(call)))
+    expect challenged(ann, bo).left() == (131, 86)
+  })
+}
+
+test "if three people challenge each other at once, there's one game" {
+  play(() => {
+    _ = open_season()
+    players = ["Ann", "Bo", "Cy"].map(name => regular(name))
+    challenges = players.map(player => Server.moves.challenge(id_of(player), :home))
+    replies = simulate(
+      only: [],
+      () => tasks.map_index(3, i => players[i].post_call(challenges[(i + 1) % 3])),
+    )
+    expect replies.count(reply => reply.status() == 200) == 1
+    expect replies.count(reply => reply.contains("already in a game")) == 2
+  })
+}
+
+test "if a challenge and the season's end come together, one of them is refused" {
+  play(() => {
+    (landlord, ann, bo_id) = (open_season(), regular("Ann"), id_of(regular("Bo")))
+    (ending, challenging) = simulate(
+      only: [],
+      () => tasks.all(
+        () => landlord.post_call(Server.seasons.end(1)),
+        () => ann.post_call(Server.moves.challenge(bo_id, :home)),
+      ),
+    )
+    expect [ending.status(), challenging.status()].sorted() == [200, 400]
+  })
+}
+
+test "a turn that's sent again after a restart is accepted, and counts once" {
+  play(() => {
+    (_, ann, bo) = (open_season(), regular("Ann"), regular("Bo"))
+    fixture = game_after(ann, bo, [])
+    (phone, turn) =
+      (ann.with_header("idempotency-key", "turn"), Server.moves.throw(fixture.seen(), 26))
+    phone.send(turn)
+    kill()
+    start([])
+    phone.send(turn)
+    expect fixture.left() == (75, 101)
+  })
+}
+
+test "a confirmation moves both starts once, even if the server crashes or its disk fails" {
+  play(() => {
+    (_, ann, bo) = (open_season(), regular("Ann"), regular("Bo"))
+    confirming = Server.moves.confirm(game_after(ann, bo, [101]).seen())
+    phone = bo.with_header("idempotency-key", "confirm")
+    _ = simulate(() => phone.post_call(confirming))
+    phone.send(confirming)
+    expect challenged(ann, bo).left() == (131, 86)
+  })
+}

@@ -5,6 +5,7 @@ import router
 import widgets/dialog
 import widgets/toasts
 import ../../src/account
+import ./dartboard { Dartboard }
 import ./sign_in { SignInAgain }
 
 // Goes around every screen.
@@ -26,7 +27,14 @@ view Layout(children: view()) {
 
 // Goes around the screens that someone sees before they're in.
 pub view Doorstep(children: view()) in Layout {
-  <main class="flow narrow">children()</main>
+  <main class="flow doorstep">
+    <div class="pub-sign">
+      <Dartboard/>
+      <strong>"Moving Starts"</strong>
+      <p class="muted">"Every win makes your next start longer."</p>
+    </div>
+    children()
+  </main>
 }
 
 // Goes around the screens that need an account.
@@ -34,8 +42,8 @@ pub view Shell(children: view()) in Layout {
   live me = await Server.account.me()
 
   <div class="shell">
-    <header>
-      <a class="brand" href="/"><Icon name={icons.target}/>"Moving Starts"</a>
+    <header class="dark">
+      <a class="brand" href="/"><Dartboard/>"Moving Starts"</a>
       <nav>
         <NavLink section="" href="/"><Icon name={icons.target}/>"Board"</NavLink>
         if @me.role is :landlord {

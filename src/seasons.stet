@@ -6,17 +6,21 @@ import ./state { as_landlord, Season, SeasonName, State, Viewer }
 
 pub data Terms { name: SeasonName, limits: Limits }
 
-// The latest season, as the landlord's screen shows it.
-pub data LatestSeason { number: Int, terms: Terms, has_ended: Bool }
+// The running season's number and terms, or else a suggestion for the next one's.
+pub data Plan { running: Int? = none, terms: Terms, has_games: Bool = false }
 
 fn Terms.new(season: Season) -> Terms { Terms { name: season.name, limits: season.limits } }
 
-export query latest(user: User, db: State) -> LatestSeason? {
+export query plan(user: User, db: State) -> Plan {
   viewer = as_landlord(user)
-  number = db.season_count(viewer)
-  if number == 0 { return none }
-  season = db.season(viewer, number)
-  LatestSeason { number, terms: Terms(season), has_ended: season.ended is not none }
+  if db.running_season(viewer) is some(number) {
+    terms = Terms(db.season(viewer, number))
+    return Plan { running: number, terms, has_games: db.has_games(viewer, number) }
+  }
+
+  count = db.season_count(viewer)
+  limits = if count == 0 { handicap.usual_limits } else { db.season(viewer, count).limits }
+  Plan { terms: Terms { name: "Season {count + 1}", limits } }
 }
 
 export mutation open(user: User, now: Now, edit db: State, terms: Terms) {

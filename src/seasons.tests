@@ -1,4 +1,6 @@
+import test_tabs { css }
 import server/scenarios { TestClient }
+import ./account { signed_in }
 import ./helpers { beat, challenged, game_after, open_season, refusal, regular, test_limits }
 import ./main { play }
 import ./moves
@@ -15,7 +17,7 @@ test "the next season opens only once the last has ended" {
     expect refusal(landlord, spring) == "A season is already running. End that one first."
     landlord.send(Server.seasons.end(1))
     landlord.send(spring)
-    expect landlord.send(Server.seasons.latest())?.number == 2
+    expect landlord.send(Server.seasons.plan()).running == 2
   })
 }
 
@@ -27,7 +29,7 @@ test "a screen that still shows last season can't change or end either one" {
     expect refusal(landlord, Server.seasons.end(1)) == "Winter has already ended."
     change = Server.seasons.change(1, Edit.of(winter(), winter(handicap.usual_limits)))
     expect landlord.send(change) fails e and e.message == "Winter has already ended."
-    expect landlord.send(Server.seasons.latest())?.has_ended == false
+    expect landlord.send(Server.seasons.plan()).running == 2
   })
 }
 
@@ -83,5 +85,52 @@ test "a season ends once its games are over, and everyone begins the next one le
     expect challenged(ann, bo) fails e and e.message.starts_with("No season is running.")
     _ = open_season("Spring")
     expect challenged(ann, bo).left() == (101, 101)
+  })
+}
+
+// ## Through the page
+
+test "the landlord opens a season, and is told if its limits don't make sense" with test_tabs {
+  play(() => {
+    tab = signed_in("landlord").open_tab("/landlord")
+    expect tab.value("Season's name") == "Season 1" and tab.value("Opening start") == "301"
+    tab.type("Season's name", "Winter")
+    tab.type("Opening start", "101")
+    tab.click("Open the season")
+    expect tab.has_text(
+      css("form"),
+      "The opening start has to be between the shortest and the longest.",
+    )
+
+    tab.type("Shortest start", "81")
+    tab.type("Longest start", "151")
+    tab.type("A win adds", "30")
+    tab.type("A loss takes off", "15")
+    tab.click("Open the season")
+    expect tab.address() == "/"
+    expect signed_in("landlord").send(Server.seasons.plan()).terms == winter()
+  })
+}
+
+test "the landlord changes the limits, and ends the season once they're sure" with test_tabs {
+  play(() => {
+    landlord = open_season()
+    beat(regular("Ann"), regular("Bo"))
+    tab = landlord.open_tab("/landlord")
+    expect tab.is_disabled("Opening start")
+    tab.type("Longest start", "121")
+    tab.click("Save")
+    expect tab.has_text(css("form"), "Someone's start is already outside those limits.")
+    tab.type("Longest start", "201")
+    tab.click("Save")
+    expect landlord.send(Server.seasons.plan()).terms.limits.longest == 201
+
+    tab.click("End the season")
+    tab.click("Cancel")
+    expect landlord.send(Server.seasons.plan()).running == 1
+    tab.click("End the season")
+    tab.click("End it")
+    tab.click("Limits")
+    expect tab.value("Season's name") == "Season 2" and tab.value("Longest start") == "201"
   })
 }

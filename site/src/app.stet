@@ -4,6 +4,7 @@ import site
 import ./layout { Doorstep }
 import ./account_screen
 import ./board_screen
+import ./landlord_screen
 import ./people_screen
 import ./reset_screens
 import ./sign_in { SignInForm }

@@ -47,6 +47,9 @@ pub view Shell(children: view()) in Layout {
       <nav>
         <NavLink section="" href="/"><Icon name={icons.target}/>"Board"</NavLink>
         if @me.role is :landlord {
+          <NavLink section="landlord" href="/landlord">
+            <Icon name={icons.sliders_horizontal}/>"Limits"
+          </NavLink>
           <NavLink section="people" href="/people"><Icon name={icons.users}/>"People"</NavLink>
         }
       </nav>

@@ -1,0 +1,101 @@
+// Where the landlord opens a season, sets its limits and ends it.
+import editing { Draft }
+import router
+import widgets/dialog
+import widgets/toasts
+import ../../src/seasons { Terms }
+import ./layout { Field, Shell }
+
+view LandlordScreen() at "/landlord" in Shell {
+  live plan = await Server.seasons.plan()
+
+  <title>"Run the season"</title>
+  <main class="flow narrow">
+    if @plan.running is some(number) {
+      <h1>"Run the season"</h1>
+      <TermsEditor number={number} terms={@plan.terms} has_games={@plan.has_games}/>
+      <EndSeason number={number} name={@plan.terms.name}/>
+    } else {
+      <h1>"Open a season"</h1>
+      <NewSeasonForm suggested={@plan.terms}/>
+    }
+  </main>
+}
+
+view NewSeasonForm(suggested: Terms) {
+  var draft = Draft.of(suggested)
+
+  <form class="card" edits={edit @draft} key={1} on.submit={open_season(form)}>
+    <TermsFields terms={edit @draft} is_opening_fixed={false}/>
+    <button class="primary">"Open the season"</button>
+  </form>
+}
+
+// This is outside the form's view, which has gone by the time that the season is open.
+action open_season(terms: Terms) {
+  skip if running
+
+  await Server.seasons.open(terms)
+  router.push("/")
+}
+
+view TermsEditor(number: Int, terms: Terms, has_games: Bool) {
+  var draft = Draft.of(terms)
+
+  <form
+    class="card"
+    edits={edit @draft}
+    key={number}
+    on.submit={
+      await Server.seasons.change(number, form)
+      toasts.show("Saved. The next game to be confirmed goes by these limits.", kind: :success)
+    }
+  >
+    // A field that's been typed in stays open, so that the landlord can put it back.
+    <TermsFields
+      terms={edit @draft}
+      is_opening_fixed={has_games and @draft.limits.opening.value() == terms.limits.opening}
+    />
+    <button class="primary">"Save"</button>
+  </form>
+}
+
+view TermsFields(edit terms: Draft<Terms>, is_opening_fixed: Bool) {
+  <Field label="Season's name" value={edit @terms.name} required/>
+  <div class="side-by-side">
+    <NumberField label="Shortest start" value={edit @terms.limits.shortest}/>
+    <NumberField
+      label="Opening start"
+      value={edit @terms.limits.opening}
+      disabled={is_opening_fixed}
+    />
+    <NumberField label="Longest start" value={edit @terms.limits.longest}/>
+  </div>
+  <div class="side-by-side">
+    <NumberField label="A win adds" value={edit @terms.limits.win_step}/>
+    <NumberField label="A loss takes off" value={edit @terms.limits.loss_step}/>
+  </div>
+  <p class="muted">
+    "Everyone begins on the opening start, which is fixed once the first challenge is made."
+  </p>
+}
+
+view NumberField(label: Str, ...Field) {<Field label={label} inputmode="numeric" required .../>}
+
+view EndSeason(number: Int, name: Str) {
+  <div class="card stack">
+    <h2>"Call time"</h2>
+    <p class="muted">"Whoever has the longest start when the season ends is its champion."</p>
+    <button on.click={end_season(number, name)}>"End the season"</button>
+  </div>
+}
+
+action end_season(number: Int, name: Text) {
+  skip if running
+
+  detail = "Its champion is crowned, and it can't be reopened."
+  if await dialog.confirm("End {name}?", detail: detail, accept: "End it", is_destructive: true) {
+    await Server.seasons.end(number)
+    router.push("/")
+  }
+}

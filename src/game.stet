@@ -1,5 +1,6 @@
 // A game between two regulars, from the challenge to its confirmation.
-import ./scoring { Leg, Pair, Side, Start, Turn }
+import ../share/sides { Pair, Side }
+import ./scoring { Leg, Start, Turn }
 import ../share/darts { Total }
 
 pub data Confirmation { by: Text, at: Moment, next_starts: Pair<Start> }

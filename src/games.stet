@@ -1,8 +1,9 @@
 // What the page is shown of a game.
 import server/backend { User }
+import ../share/sides { Pair, Side }
 import ./game { Game, Stamp }
 import ./referee { Action }
-import ./scoring { Leg, Pair, Side, Turn }
+import ./scoring { Leg, Turn }
 import ./state { as_regular, State, Viewer }
 
 pub type Phase = challenged | playing | won | confirmed | called_off

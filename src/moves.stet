@@ -2,8 +2,9 @@
 import calls { Seen }
 import server/backend { Now, Tx, User }
 import ../share/darts { Total }
+import ../share/sides { Pair, Side }
 import ./game { Game, Stamp }
-import ./scoring { Leg, Pair, Side }
+import ./scoring { Leg }
 import ./state { as_regular, State, Viewer }
 
 // Returns the new game's id.

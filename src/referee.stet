@@ -1,7 +1,7 @@
 // Who may do what to a game. The mutations and the game's screen both ask this, so the page offers
 // only what the server would allow.
+import ../share/sides { Side }
 import ./game { Game }
-import ./scoring { Side }
 
 pub type Action = accept | throw | take_back | confirm | ask_to_stop | call_off
 

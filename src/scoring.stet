@@ -1,20 +1,6 @@
 // How a game is scored. Two sides take turns to count down to exactly zero.
 import ../share/darts { Total }
-
-// The home side is whoever made the challenge.
-pub type Side = home | away
-
-pub table Side.other(self) -> Side {
-  :home => :away
-  :away => :home
-}
-
-// One value for each side.
-pub data Pair<T> { home: T, away: T }
-
-pub fn Pair.get(self, side: Side) -> read T {
-  if side is :home { @home } else { @away }
-}
+import ../share/sides { Pair, Side }
 
 pub type Start = Int where 1 <= it <= 9_999, "Choose a start from 1 to 9,999."
 

@@ -8,11 +8,12 @@ import server/backend { Staff, User }
 import server/members
 import server/saved_state { Tx }
 import server/store
+import ../share/sides { Pair, Side }
 import ./game { Confirmation, Game, Stamp }
 import ./handicap { Limits }
 import ./referee { Action, Asker }
 import ./roles { Role }
-import ./scoring { Pair, Side, Start }
+import ./scoring { Start }
 
 // A form shows the message that follows each `where`.
 pub type UserName = Text

@@ -4,6 +4,7 @@ import site
 import ./layout { Doorstep }
 import ./account_screen
 import ./board_screen
+import ./game_screen
 import ./landlord_screen
 import ./people_screen
 import ./reset_screens

@@ -1,0 +1,46 @@
+// A game's scores, as they'd be chalked up.
+import ../../share/sides { Side }
+import ../../src/games { ChalkLine, Details }
+
+pub view Scoreboard(game: Details) {
+  <div class="chalkboard halves">
+    for side in Side.all { <Remaining game={game} side={side}/> }
+  </div>
+}
+
+view Remaining(game: Details, side: Side) {
+  score = game.summary.scores.get(side)
+  is_lit = game.summary.thrower == side or game.summary.winner == side
+
+  <div class="side" class.lit={is_lit}>
+    <h2>{score.name}</h2>
+    <strong class="left">{score.left}</strong>
+    <p class="from">
+      "from {score.start}"
+      if game.chalk.get(side).last() is some(line) {
+        if line.is_bust { " · bust" } else { " · last {line.total}" }
+      }
+    </p>
+  </div>
+}
+
+pub view TurnSheet(game: Details) {
+  if game.latest is none { return }
+  <div class="chalkboard halves">
+    for side in Side.all {
+      <ol class={side.name} aria-label="{game.summary.scores.get(side).name}'s turns">
+        for i, line in game.chalk.get(side) key i { <TurnLine line={line}/> }
+      </ol>
+    }
+  </div>
+}
+
+view TurnLine(line: ChalkLine) {
+  <li class.bust={line.is_bust} class.ton={line.total >= 100 and not line.is_bust}>
+    <b>{line.total}</b>
+    <small>
+      if line.is_bust { " bust " } else { " leaves " }
+    </small>
+    <span>{line.left}</span>
+  </li>
+}

@@ -1,0 +1,4 @@
+.card { outline: none }
+.main { min-height: 3.25rem; font-size: 1.1rem; width: 100% }
+.row { justify-content: space-between }
+.next-starts { font-size: 1.1rem; font-variant-numeric: tabular-nums }

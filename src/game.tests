@@ -88,3 +88,80 @@ test "one player asks to stop, and the other agrees" {
     expect bos.count(css(".next-starts")) == 0
   })
 }
+
+// ## Entering turns
+
+fn enter(tab: BrowserTab, total: Str) {
+  wait(1s)
+  tab.type("Total for this turn", total)
+  tab.click("Enter")
+}
+
+fn press_keys(tab: BrowserTab, keys: [Str]) {
+  for key in keys { tab.click(css("form button", text: key)) }
+}
+
+test "two players count down to zero, each on their own screen" {
+  play(() => {
+    (_, ann, bo) = (open_season(), regular("Ann"), regular("Bo"))
+    fixture = game_after(ann, bo, [])
+    (anns, bos) = (watch(ann, fixture), watch(bo, fixture))
+    expect not bos.is_visible("Enter")
+    enter(anns, "60")
+    expect not anns.is_visible("Enter")
+    enter(bos, "0")
+    enter(anns, "45")
+    enter(bos, "85")
+    enter(anns, "41")
+    expect anns.is_visible("You won") and anns.texts(css(".left")) == ["0", "16"]
+    expect becomes_true(1s, () => bos.is_visible("Ann won")) and not bos.is_visible("Enter")
+  })
+}
+
+test "the keypad says what a total would leave, and refuses one that can't be thrown" {
+  play(() => {
+    (_, ann, bo) = (open_season(), regular("Ann"), regular("Bo"))
+    fixture = game_after(ann, bo, [26, 60, 5])
+    tab = watch(bo, fixture)
+    press_keys(tab, ["4"])
+    expect tab.is_visible("Leaves 37")
+    press_keys(tab, ["1"])
+    expect tab.is_visible("Game shot!")
+    press_keys(tab, ["45"])
+    expect tab.is_visible("Bust, stays on 41")
+
+    tab.click("Clear")
+    tab.click("Enter")
+    expect tab.is_visible("Enter the turn's total, or 0 for no score.")
+    press_keys(tab, ["1", "7", "9", "Enter"])
+    expect tab.is_visible("Three darts can't score 179.") and fixture.left() == (70, 41)
+  })
+}
+
+test "a turn counts once, whatever the pub's wifi does" {
+  play(() => {
+    (_, ann, bo) = (open_season(), regular("Ann"), regular("Bo"))
+    fixture = game_after(ann, bo, [])
+    tab = watch(ann, fixture)
+    tab.set_network(each(:lost_request(1), :lost_reply(1), :late_request(20s), :repeat(20s)))
+    enter(tab, "26")
+    wait(10s)
+    bo.send(Server.moves.throw(fixture.seen(), 45))
+    wait(45s)
+    expect tab.texts(css(".left")) == ["75", "56"] and tab.value("Total for this turn") == ""
+  })
+}
+
+test "a turn that crosses with the opponent's take-back isn't counted, and its thrower is told" {
+  play(() => {
+    (_, ann, bo) = (open_season(), regular("Ann"), regular("Bo"))
+    fixture = game_after(ann, bo, [60])
+    tab = watch(bo, fixture)
+    tab.set_network(:late_request(1s))
+    enter(tab, "45")
+    ann.send(Server.moves.take_back(fixture.seen()))
+    wait(5s)
+    expect tab.has_text(css("body"), "The game had moved on before that arrived")
+    expect tab.texts(css(".left")) == ["101", "101"]
+  })
+}

@@ -6,6 +6,7 @@ import ../../share/sides { Side }
 import ../../src/game { Stamp }
 import ../../src/games { Details, Summary }
 import ../../src/moves
+import ./keypad { Keypad }
 
 pub view Controls(game: Details) {
   <div class="card stack" tabindex="-1">
@@ -14,6 +15,13 @@ pub view Controls(game: Details) {
       if remark(game) is some(text) { <p class="muted">{text}</p> }
     </div>
     if game.summary.winner is not none { <NextStarts game={game.summary}/> }
+    if game.my_actions.has(:throw) and game.my_side is some(side) {
+      <Keypad
+        key={game.stamp.revision}
+        stamp={game.stamp}
+        left={game.summary.scores.get(side).left}
+      />
+    }
     if game.my_actions.has(:accept) {
       <button class="primary main" on.click={await Server.moves.accept(Seen.of(game.stamp))}>
         "Game on"

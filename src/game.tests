@@ -19,7 +19,8 @@ test "the chalkboard shows what's left, whose throw it is and every turn" {
     beat(ann, bo)
     fixture = game_after(ann, bo, [60, 26, 100])
     tab = watch(regular("Cy"), fixture)
-    expect tab.texts(css(".side")) == ["Ann 71 from 131 · bust", "Bo 60 from 86 · last 26"]
+    expect tab.texts(css(".side"))
+      == ["Ann 71 from 131 · bust Out with T20, 11", "Bo 60 from 86 · last 26 Out with 20, 20, 20"]
     expect tab.texts(css("ol.home li")) == ["60 leaves 71", "100 bust 71"]
     expect tab.texts(css("ol.away li")) == ["26 leaves 60"]
     expect tab.is_visible("Bo to throw") and tab.texts(css(".lit h2")) == ["Bo"]

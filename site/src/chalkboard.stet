@@ -1,4 +1,5 @@
 // A game's scores, as they'd be chalked up.
+import ../../share/darts { way_out }
 import ../../share/sides { Side }
 import ../../src/games { ChalkLine, Details }
 
@@ -19,6 +20,11 @@ view Remaining(game: Details, side: Side) {
       "from {score.start}"
       if game.chalk.get(side).last() is some(line) {
         if line.is_bust { " · bust" } else { " · last {line.total}" }
+      }
+    </p>
+    <p class="way-out">
+      if game.summary.phase is :playing and way_out(score.left) is some(way) {
+        "Out with {way.join(", ")}"
       }
     </p>
   </div>

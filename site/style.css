@@ -23,6 +23,7 @@ h1, h2 { overflow-wrap: anywhere }
 .shell > header { background: var(--bottle); border-bottom: 3px solid var(--brass) }
 .brand { font-family: var(--font-heading); font-size: 1.2rem }
 .brand .dartboard { width: 1.9rem; height: 1.9rem }
+.your-game { color: var(--brass); font-weight: 600 }
 .me { margin-inline-start: auto; color: inherit; text-decoration: none }
 .columns { align-items: start }
 

@@ -23,10 +23,16 @@ pub fn as_landlord(user: User) -> Viewer {
   viewer
 }
 
-// ## Players
-
+// ## What's your own
 // This is all that a newcomer may see.
+
 pub fn State.own_name(self, user: User) -> UserName { @player_name(user.id) }
+
+pub fn State.own_game_id(self, user: User) -> Text? {
+  @games.all_with_key(it => it.open_for_player, user.id).keys().first()
+}
+
+// ## Players
 
 pub fn State.name_of(self, _viewer: Viewer, id: Str) -> Text { @player_name(id) }
 pub fn State.name_on_account(self, _landlord: Staff, id: Str) -> Text { @player_name(id) }
@@ -90,8 +96,8 @@ pub fn State.is_in_game(self, _viewer: Viewer, player_id: Str) -> Bool {
   @games.count_by(it => it.open_for_player, player_id) > 0
 }
 
-pub fn State.open_game_of(self, _viewer: Viewer, player_id: Str) -> Text? {
-  @games.all_with_key(it => it.open_for_player, player_id).keys().first()
+pub fn State.open_games(self, _viewer: Viewer, season: Int) -> List<(Text, Game)> {
+  @games.all_with_key(it => it.open_in_season, season).to_list()
 }
 
 // This counts challenges too, even those that were declined.

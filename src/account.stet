@@ -9,10 +9,16 @@ import ./state { database, State }
 
 pub type UserName = state.UserName
 
-pub data Me { id: Text, name: UserName, role: Role }
+// `game_id` is the game that they're in, if there is one.
+pub data Me { id: Text, name: UserName, role: Role, game_id: Text? }
 
 export query me(user: User, db: State) -> Me {
-  Me { id: user.id, name: db.own_name(user), role: roles.with_rank(user.role) }
+  Me {
+    id: user.id,
+    name: db.own_name(user),
+    role: roles.with_rank(user.role),
+    game_id: db.own_game_id(user),
+  }
 }
 
 export mutation rename(user: User, edit db: State, name: Edit<UserName>) -> UserName {

@@ -54,9 +54,6 @@ export query details(user: User, db: State, id: Text) -> Details {
   }
 }
 
-// The id of the game that the user is in, if there is one.
-export query mine(user: User, db: State) -> Text? { db.open_game_of(as_regular(user), user.id) }
-
 pub fn summarize(db: State, viewer: Viewer, id: Str, game: Game) -> Summary {
   phase = phase_of(game)
   Summary {

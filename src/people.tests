@@ -56,17 +56,19 @@ test "a newcomer sees the board once the landlord lets them in" with scenarios, 
 test "only those who are let in and not barred are on the board" with scenarios {
   play(() => {
     (landlord, (_, ann_id), _) = (signed_in("landlord"), invited("ann"), joined("bo"))
-    expect names_on_board(landlord) == ["Landlord", "ann"]
+    expect names_on_board(landlord) == ["ann", "Landlord"]
     landlord.send(Server.people.set_disabled(ann_id, true))
     landlord.send(Server.people.set_role(id_of(landlord, "bo"), :regular))
-    expect names_on_board(landlord) == ["Landlord", "bo"]
+    expect names_on_board(landlord) == ["bo", "Landlord"]
     landlord.send(Server.people.set_disabled(ann_id, false))
     landlord.send(Server.people.set_role(id_of(landlord, "bo"), :newcomer))
-    expect names_on_board(landlord) == ["Landlord", "ann"]
+    expect names_on_board(landlord) == ["ann", "Landlord"]
   })
 }
 
-fn names_on_board(viewer: TestClient) -> List<Text> { viewer.send(Server.board.regulars()) }
+fn names_on_board(viewer: TestClient) -> List<Text> {
+  viewer.send(Server.board.regulars()).map(regular => regular.name)
+}
 
 test "a regular can't invite, let in or bar anyone" with scenarios {
   play(() => {

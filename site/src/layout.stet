@@ -46,6 +46,11 @@ pub view Shell(children: view()) in Layout {
       <a class="brand" href="/"><Dartboard/>"Moving Starts"</a>
       <nav>
         <NavLink section="" href="/"><Icon name={icons.target}/>"Board"</NavLink>
+        if @me.game_id is some(id) {
+          <NavLink section="games" href="/games/{id}" class="your-game">
+            <Icon name={icons.swords}/>"Your game"
+          </NavLink>
+        }
         if @me.role is :landlord {
           <NavLink section="landlord" href="/landlord">
             <Icon name={icons.sliders_horizontal}/>"Limits"

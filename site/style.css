@@ -5,6 +5,7 @@
 
 :root {
   --font-heading: "Iowan Old Style", "Palatino Linotype", Palatino, Georgia, serif;
+  --font-size: 0.9375rem;
   --bottle: #123526;
   --brass: #e9bd5a;
   --oak: #6e4526;
@@ -15,14 +16,15 @@
   --paper: light-dark(#f8f4ea, #141715);
 }
 
-body { background: var(--paper) }
+html, body { background: var(--paper) }
 h1 { font-size: 1.9rem }
-h2 { font-size: 1.3rem }
+h2 { font-family: var(--font-heading); font-size: 1.35rem }
 h1, h2 { overflow-wrap: anywhere }
 
 .shell > header { background: var(--bottle); border-bottom: 3px solid var(--brass) }
 .brand { font-family: var(--font-heading); font-size: 1.2rem }
 .brand .dartboard { width: 1.9rem; height: 1.9rem }
+.shell nav [aria-current] { background: #ffffff1c }
 .your-game { color: var(--brass); font-weight: 600 }
 .me { margin-inline-start: auto; color: inherit; text-decoration: none }
 .columns { align-items: start }

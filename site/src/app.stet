@@ -1,7 +1,7 @@
 // The page. Each screen is a view with an address, in one of the files that's imported here.
 import calls { CallError }
 import site
-import ./layout { Doorstep }
+import ./layout { Layout, UnderPubSign }
 import ./account_screen
 import ./board_screen
 import ./game_screen
@@ -14,7 +14,11 @@ const config = site.Config {}
 
 // This takes a screen's place if there's no such address, or if a query that the screen awaits is
 // refused.
-view ErrorPage(error: CallError) at else in Doorstep {
+view ErrorPage(error: CallError) at else in Layout {
+  <UnderPubSign><Refusal error={error}/></UnderPubSign>
+}
+
+view Refusal(error: CallError) {
   // If a session has just ended, the layout is already offering a sign-in.
   if error.kind is :signed_out and not Server.session_ended {
     <SignInForm/>

@@ -2,6 +2,7 @@
 .halves > :first-child { border-inline-end: 2px solid #ffffff38 }
 
 .side { display: grid; grid-row: span 4; grid-template-rows: subgrid; place-items: center; padding-inline: 0.5rem; text-align: center }
+.side > * { margin: 0 }
 .side h2 { padding: 0.15rem 0.8rem; border-radius: 1rem; font-size: clamp(1.05rem, 2.4vw, 1.6rem) }
 .left { font-size: clamp(3.4rem, 9vw, 7.5rem); line-height: 1.1; letter-spacing: -0.03em }
 .from { color: var(--faded-chalk) }

@@ -8,5 +8,6 @@
 /* A phone has to show the scores and the whole keypad at once. */
 @media (width < 48rem) {
   main { padding-top: 0.75rem }
-  hgroup { order: 1 }
+  hgroup { position: absolute; clip-path: inset(50%) }
+  .oche { margin-top: 0 }
 }

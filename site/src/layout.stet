@@ -9,7 +9,7 @@ import ./dartboard { Dartboard }
 import ./sign_in { SignInAgain }
 
 // Goes around every screen.
-view Layout(children: view()) {
+pub view Layout(children: view()) {
   // This is how a turn reaches the opponent's screen.
   task live { await Server.follow_changes() }
 
@@ -26,7 +26,10 @@ view Layout(children: view()) {
 }
 
 // Goes around the screens that someone sees before they're in.
-pub view Doorstep(children: view()) in Layout {
+pub view Doorstep(children: view()) in Layout { <UnderPubSign>children()</UnderPubSign> }
+
+// The error page draws this itself, since it only gets layouts that the refused screen was in.
+pub view UnderPubSign(children: view()) {
   <main class="flow doorstep">
     <div class="pub-sign">
       <Dartboard/>

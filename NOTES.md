@@ -46,3 +46,4 @@ The brief leaves these open. Each says what the app does for now.
 - A game moves starts by the limits that apply when it's confirmed.
 - A season can't end while a game is open.
 - A request to call a game off lapses at the next turn or take-back.
+- Someone who is barred keeps their games and their place. Any game that they're in stays open for the landlord to settle.

@@ -100,6 +100,14 @@ pub fn State.open_games(self, _viewer: Viewer, season: Int) -> List<(Text, Game)
   @games.all_with_key(it => it.open_in_season, season).to_list()
 }
 
+// These are in the order that they began. Nobody is in two at once, so each player's are also in
+// the order that they were confirmed.
+pub fn State.confirmed_games(self, _viewer: Viewer, season: Int) -> List<(Text, Game)> {
+  var found = @games.all_with_key(it => it.season, season).to_list()
+  found.retain(((_, game)) => game.stage is :confirmed(_))
+  found
+}
+
 // This counts challenges too, even those that were declined.
 pub fn State.has_games(self, _viewer: Viewer, season: Int) -> Bool {
   @games.count_by(it => it.season, season) > 0
@@ -114,6 +122,11 @@ pub fn State.has_open_games(self, _viewer: Viewer, season: Int) -> Bool {
 pub fn State.start(self, viewer: Viewer, season: Int, player_id: Str) -> Start {
   opening = @season(viewer, season).limits.opening
   @starts.get((season, player_id))?.start else opening
+}
+
+// The start of everyone who has played a confirmed game, by their id.
+pub fn State.moved_starts(self, _viewer: Viewer, season: Int) -> Map<Text, Start> {
+  Map.of(@starts.all().under(season).to_list(), ((key, moved)) => (key.1, moved.start))
 }
 
 // What the players' starts would become if this open game were confirmed now.

@@ -18,6 +18,7 @@ test "each route refuses those who may not use it" with scenarios {
     :shared("/_calls/board/*"),
     :shared("/_calls/games/details"),
     :shared("/_calls/moves/challenge"),
+    :shared("/_calls/standings/*"),
   ])
 }
 

@@ -1,33 +1,48 @@
 // The first screen: the starts, the games that are on, and a way into one.
-import ../../src/account
-import ../../src/board
+import ../../src/account { Me }
+import ../../src/board { Regular }
+import ../../src/standings
 import ./challenge_form { ChallengeForm }
 import ./game_card { GameCard }
 import ./layout { Shell }
+import ./season_header { SeasonHeader }
+import ./starts_chart { StartsChart }
 
 view BoardScreen() at "/" in Shell {
   live me = await Server.account.me()
+  live latest = await Server.standings.latest()
   live regulars = await Server.board.regulars()
   live open_games = await Server.board.open_games()
-  live own = @regulars.first_where(regular => regular.id == @me.id)
 
   <title>"The board"</title>
   <main class="flow">
-    if @own?.start is some(start) {
-      <h1>"The board"</h1>
-      <div class="stack">
-        if @own?.is_in_game == false {
-          <ChallengeForm
-            own_start={start}
-            others={@regulars.filter(regular => regular.id != @me.id)}
-          />
-        }
-        for game in @open_games { <GameCard game={game}/> }
-      </div>
+    if @latest is some(standings) {
+      <SeasonHeader standings={standings}/>
     } else {
-      <NoSeason is_landlord={@me.role is :landlord}/>
+      <h1>"The board"</h1>
     }
+    <div class="columns">
+      <div class="stack">
+        <WayIn me={@me} regulars={@regulars}/>
+        if not @open_games.is_empty() { <h2>"At the oche"</h2> }
+        for game in @open_games.sorted_by(game => game.id != @me.game_id) {
+          <GameCard game={game}/>
+        }
+      </div>
+      if @latest is some(standings) {
+        <div class="stack wide"><StartsChart standings={standings} own_id={@me.id}/></div>
+      }
+    </div>
   </main>
+}
+
+view WayIn(me: Me, regulars: List<Regular>) {
+  if me.game_id is not none { return }
+  if regulars.first_where(regular => regular.id == me.id)?.start is some(start) {
+    <ChallengeForm own_start={start} others={regulars.filter(regular => regular.id != me.id)}/>
+  } else {
+    <NoSeason is_landlord={me.role is :landlord}/>
+  }
 }
 
 view NoSeason(is_landlord: Bool) {

@@ -1,0 +1,41 @@
+// A season's name, and who leads it or won it.
+import icons { Icon }
+import locale
+import ../../src/standings { Heading, Standings }
+
+pub view SeasonHeader(standings: Standings) {
+  <header>
+    <hgroup>
+      <h1>{standings.season.name}</h1>
+      <p>"{dates(standings.season)} · {standings.game_count.with_noun("game", "games")}"</p>
+    </hgroup>
+    if standings.season.lead is some(lead) {
+      <p class="plaque">
+        <Icon name={icons.trophy}/>
+        <span>
+          <small>
+            "{honor(has_ended: standings.season.ended is not none, is_shared: lead.names.size > 1)} "
+          </small>
+          <b>{locale.list(lead.names)}</b>
+          " on {lead.start}"
+        </span>
+      </p>
+    }
+  </header>
+}
+
+table honor(has_ended: Bool, is_shared: Bool) -> Str {
+  false | false => "Leader"
+  false | true  => "Joint leaders"
+  true  | false => "Champion"
+  true  | true  => "Joint champions"
+}
+
+pub fn dates(season: Heading) -> Text {
+  opened = locale.moment_date(season.opened)
+  if season.ended is some(ended) {
+    "{opened} to {locale.moment_date(ended)}"
+  } else {
+    "Since {opened}"
+  }
+}

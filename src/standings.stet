@@ -1,0 +1,103 @@
+// Where everyone stands in a season. Only confirmed games count.
+import unicode
+import server/backend { User }
+import ../share/sides { Side }
+import ./game { Game }
+import ./handicap { Limits }
+import ./scoring { Start }
+import ./state { as_regular, State, Viewer }
+
+// One of a player's games. `number` counts all of the season's, from 1.
+pub data Outcome { number: Int, has_won: Bool, next_start: Int }
+
+pub data Standing {
+  key player_id: Text,
+  name: Text,
+  start: Int,
+  place: Int? = none,  // Equal starts share a place, and someone who hasn't played has none.
+  outcomes: List<Outcome> = [],
+  turn_count: Int = 0,
+  points: Int = 0,
+  best_turn: Int = 0,
+}
+
+// Once the season has ended, its leaders are its champions.
+pub data Lead { names: List<Text>, start: Int }
+
+pub data Heading { key number: Int, name: Text, opened: Moment, ended: Moment?, lead: Lead? }
+
+pub data Standings { season: Heading, limits: Limits, game_count: Int, players: List<Standing> }
+
+// The season that's running, or else the last to end.
+export query latest(user: User, db: State) -> Standings? {
+  viewer = as_regular(user)
+  number = db.season_count(viewer)
+  if number == 0 { none } else { work_out(db, viewer, number) }
+}
+
+fn work_out(db: State, viewer: Viewer, number: Int) -> Standings {
+  games = db.confirmed_games(viewer, number)
+  var players = starts_and_places(db, viewer, number)
+  for i, (_, game) in games {
+    for side in Side.all {
+      if edit players.get(game.players.get(side)) is some(player) {
+        player.count_game(i + 1, game, side)
+      }
+    }
+  }
+
+  Standings {
+    season: heading(db, viewer, number),
+    limits: db.season(viewer, number).limits,
+    game_count: games.size,
+    players: players.values()
+      .sorted_by(player => (player.place is none, -player.start, unicode.name_key(player.name))),
+  }
+}
+
+// This has everyone who has played, and while the season runs, the regulars who still might.
+fn starts_and_places(db: State, viewer: Viewer, number: Int) -> Map<Text, Standing> {
+  starts = db.moved_starts(viewer, number)
+  var ids = starts.keys()
+  if db.running_season(viewer) == number { ids += db.regulars(viewer).map(((id, _)) => id) }
+  Map.of(ids, id => {
+    name = db.name_of(viewer, id)
+    (
+      id,
+      Standing {
+        player_id: id,
+        name,
+        start: db.start(viewer, number, id),
+        place: place_of(starts, id),
+      },
+    )
+  })
+}
+
+fn place_of(starts: Map<Text, Start>, player_id: Str) -> Int? {
+  own = try starts.get(player_id)
+  1 + starts.count((_, other) => other > own)
+}
+
+fn Standing.count_game(edit self, number: Int, game: Game, side: Side) {
+  :confirmed(confirmation) = game.stage else return
+  next_start = confirmation.next_starts.get(side)
+  @outcomes.push(Outcome { number, has_won: game.leg.winner() == side, next_start })
+  for turn in game.leg.turns {
+    if turn.side != side { continue }
+    @turn_count += 1
+    @points += turn.points_for(side)
+    @best_turn = max(@best_turn, turn.points_for(side))
+  }
+}
+
+fn heading(db: State, viewer: Viewer, number: Int) -> Heading {
+  season = db.season(viewer, number)
+  lead = lead_of(db, viewer, db.moved_starts(viewer, number))
+  Heading { number, name: season.name, opened: season.opened, ended: season.ended, lead }
+}
+
+fn lead_of(db: State, viewer: Viewer, starts: Map<Text, Start>) -> Lead? {
+  names = handicap.leaders(starts).map(id => db.name_of(viewer, id))
+  Lead { names: names.sorted_by(name => unicode.name_key(name)), start: try starts.values().max() }
+}

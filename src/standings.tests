@@ -1,0 +1,91 @@
+// These read the season's figures and drawings back from the page.
+import test_tabs { BrowserTab, css }
+import server/scenarios { becomes_true, TestClient }
+import ./account { signed_in }
+import ./helpers { beat, game_after, id_of, open_season, regular, test_limits }
+import ./main { play }
+import ./moves
+import ./people
+import ./seasons
+
+with scenarios, test_tabs
+
+// Plays four games, and returns the landlord. Starts run from 81 to 151.
+//
+//                 Ann  Bo   Cy
+//                 101  101  101
+//   Ann beats Bo  131  86
+//   Cy beats Ann  116       131
+//   Bo beats Cy        116  116
+//   Cy beats Bo        101  146
+fn short_season() -> TestClient {
+  (landlord, ann, bo, cy) = (open_season(), regular("Ann"), regular("Bo"), regular("Cy"))
+  bo.send(Server.moves.confirm(game_after(ann, bo, [60, 26, 140, 45, 41]).seen()))
+  landlord.send(Server.moves.call_off(game_after(ann, cy, [101]).seen()))
+  landlord.send(Server.moves.confirm(game_after(ann, cy, [85, 101]).seen()))
+  beat(bo, cy)
+  beat(cy, bo)
+  landlord
+}
+
+fn bar(tab: BrowserTab, row: Int) -> Text? {
+  tab.attribute(css(".rung:nth-child({row}) .bar"), "style")
+}
+
+test "the chart has everyone's start, longest first, and then those yet to play" {
+  play(() => {
+    tab = short_season().open_tab("/")
+    expect tab.texts(css(".rung"))
+      == ["1 Cy 146 WLW", "2 Ann 116 WL", "3 Bo 101 LWL", "– Landlord 101 Yet to play"]
+    expect tab.texts(css(".plaque")) == ["Leader Cy on 146"]
+      and tab.is_visible("Since Mar 1, 2027 · 4 games")
+    expect tab.is_visible("From 101, a win adds 30 and a loss takes off 15.")
+    expect tab.texts(css(".axis span")) == ["min 81", "max 151"]
+  })
+}
+
+test "a win moves nothing on the chart until it's confirmed" {
+  play(() => {
+    (landlord, ann, bo) = (open_season(), regular("Ann"), regular("Bo"))
+    fixture = game_after(ann, bo, [101])
+    tab = landlord.open_tab("/")
+    expect tab.texts(css(".rung b")) == ["101", "101", "101"] and tab.count(css(".plaque")) == 0
+    bo.send(Server.moves.confirm(fixture.seen()))
+    expect becomes_true(1s, () => tab.texts(css(".rung b")) == ["131", "86", "101"])
+
+    // Of the 70 points from 81 to 151, the opening start is 20 along, Ann 50 and Bo 5.
+    expect bar(tab, 1) == "left: 28%; width: 43%;" and bar(tab, 2) == "left: 7%; width: 21%;"
+  })
+}
+
+test "the longest start takes the title, and equal starts share it" {
+  play(() => {
+    (landlord, ann, bo, cy) = (open_season(), regular("Ann"), regular("Bo"), regular("Cy"))
+    beat(cy, bo)
+    beat(ann, bo)
+    landlord.send(Server.seasons.end(1))
+    tab = bo.open_tab("/")
+    expect tab.texts(css(".plaque")) == ["Joint champions Ann and Cy on 131"]
+    expect tab.texts(css(".rung")) == ["1 Ann 131 W", "1 Cy 131 W", "3 Bo 81 LL"]
+  })
+}
+
+test "nobody takes the title by staying away while the others' starts fall" {
+  play(() => {
+    (landlord, ann, bo) = (signed_in("landlord"), regular("Ann"), regular("Bo"))
+    limits = Limits { ..test_limits, win_step: 5 }
+    landlord.send(Server.seasons.open(seasons.Terms { name: "Winter", limits }))
+    beat(ann, bo)
+    beat(bo, ann)
+    expect landlord.open_tab("/").texts(css(".plaque")) == ["Joint leaders Ann and Bo on 91"]
+  })
+}
+
+test "someone who is barred keeps the place that they've played for" {
+  play(() => {
+    (landlord, ann, bo) = (open_season(), regular("Ann"), regular("Bo"))
+    beat(ann, bo)
+    landlord.send(Server.people.set_disabled(id_of(ann), true))
+    expect bo.open_tab("/").texts(css(".rung"))[0] == "1 Ann 131 W"
+  })
+}

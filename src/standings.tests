@@ -89,3 +89,24 @@ test "someone who is barred keeps the place that they've played for" {
     expect bo.open_tab("/").texts(css(".rung"))[0] == "1 Ann 131 W"
   })
 }
+
+test "each line follows a player's start through the season's games" {
+  play(() => {
+    tab = short_season().open_tab("/")
+    expect tab.texts(css(".legend button")) == ["Ann", "Bo", "Cy"]
+
+    // The top of the drawing is Cy's 146, and the bottom is Bo's 86.
+    expect tab.attribute(css(".plot svg"), "viewBox") == "0 0 4 60"
+    lines = [1, 2, 3].map(n => tab.attribute(css("polyline.series-{n}"), "points") else "")
+    expect lines == [
+      "0,45 0,45 1,15 1,15 2,30 4,30",
+      "0,45 0,45 1,60 2,60 3,30 3,30 4,45 4,45",
+      "0,45 1,45 2,15 2,15 3,30 3,30 4,0 4,0",
+    ]
+    expect tab.texts(css(".mark")) == ["101", "121", "141"]
+    expect tab.attribute(css(".mark", text: "101"), "style") == "top: 75%;"
+
+    tab.click(css(".legend .series-2", text: "Bo"))
+    expect tab.count(css("polyline.faint")) == 2 and tab.count(css(".series-2.faint")) == 0
+  })
+}

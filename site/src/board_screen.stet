@@ -4,6 +4,7 @@ import ../../src/board { Regular }
 import ../../src/standings
 import ./challenge_form { ChallengeForm }
 import ./game_card { GameCard }
+import ./history_chart { HistoryChart }
 import ./layout { Shell }
 import ./season_header { SeasonHeader }
 import ./starts_chart { StartsChart }
@@ -30,7 +31,9 @@ view BoardScreen() at "/" in Shell {
         }
       </div>
       if @latest is some(standings) {
-        <div class="stack wide"><StartsChart standings={standings} own_id={@me.id}/></div>
+        <div class="stack wide">
+          <StartsChart standings={standings} own_id={@me.id}/><HistoryChart standings={standings}/>
+        </div>
       }
     </div>
   </main>

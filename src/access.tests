@@ -16,7 +16,7 @@ test "each route refuses those who may not use it" with scenarios {
     :shared("/_calls/account/join"),
     :shared("/_calls/reset/*"),
     :shared("/_calls/board/*"),
-    :shared("/_calls/games/details"),
+    :shared("/_calls/games/*"),
     :shared("/_calls/moves/challenge"),
     :shared("/_calls/standings/*"),
   ])

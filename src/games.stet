@@ -1,4 +1,5 @@
 // What the page is shown of a game.
+import fields
 import server/backend { User }
 import ../share/sides { Pair, Side }
 import ./game { Game, Stamp }
@@ -37,6 +38,19 @@ pub data Details {
   my_actions: List<Action>,
 }
 
+// A confirmed game. `turn_count` is how many turns the winner took.
+pub data GameResult {
+  id: Text,
+  began: Moment,
+  winner: Text,
+  winner_start: Int,
+  turn_count: Int,
+  loser: Text,
+  loser_left: Int,
+}
+
+pub GameResult is fields.Fields
+
 export query details(user: User, db: State, id: Text) -> Details {
   viewer = as_regular(user)
   game = db.game(viewer, id)
@@ -51,6 +65,27 @@ export query details(user: User, db: State, id: Text) -> Details {
     closed_by: game.closed_by().map(closer => db.name_of(viewer, closer)),
     my_side: game.side_of(viewer.id),
     my_actions: Action.all.filter(action => viewer.refusal(game, action) is none),
+  }
+}
+
+// The newest comes first.
+export query results(user: User, db: State, season: Int) -> List<GameResult> {
+  viewer = as_regular(user)
+  db.confirmed_games(viewer, season)
+    .filter_map(((id, game)) => result_of(db, viewer, id, game))
+    .reversed()
+}
+
+fn result_of(db: State, viewer: Viewer, id: Str, game: Game) -> GameResult? {
+  side = try game.leg.winner()
+  GameResult {
+    id,
+    began: game.began,
+    winner: db.name_of(viewer, game.players.get(side)),
+    winner_start: game.leg.starts.get(side),
+    turn_count: game.leg.turns.count(turn => turn.side == side),
+    loser: db.name_of(viewer, game.players.get(side.other())),
+    loser_left: game.leg.left(side.other()),
   }
 }
 

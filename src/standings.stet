@@ -35,6 +35,17 @@ export query latest(user: User, db: State) -> Standings? {
   if number == 0 { none } else { work_out(db, viewer, number) }
 }
 
+export query of_season(user: User, db: State, number: Int) -> Standings {
+  work_out(db, as_regular(user), number)
+}
+
+// Every season, newest first.
+export query honors(user: User, db: State) -> List<Heading> {
+  viewer = as_regular(user)
+  count = db.season_count(viewer)
+  List.filled_by(count, i => heading(db, viewer, count - i))
+}
+
 fn work_out(db: State, viewer: Viewer, number: Int) -> Standings {
   games = db.confirmed_games(viewer, number)
   var players = starts_and_places(db, viewer, number)

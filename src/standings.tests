@@ -110,3 +110,56 @@ test "each line follows a player's start through the season's games" {
     expect tab.count(css("polyline.faint")) == 2 and tab.count(css(".series-2.faint")) == 0
   })
 }
+
+// ## A season's own screen
+
+fn rows(tab: BrowserTab) -> List<Text> {
+  tab.texts(css("tbody td")).chunks(tab.count(css("thead th"))).map(cells => cells.join("|"))
+}
+
+test "the table counts a bust as no points, and leaves out a game that was called off" {
+  play(() => {
+    tab = short_season().open_tab("/")
+    tab.click("Averages and results")
+
+    // Cy threw 101 and 116. Ann threw 60, a bust, 41 and 85. Bo threw 26, 45 and 86.
+    expect rows(tab) == [
+      "Cy|1|146|3|2|1|108.5|116",
+      "Ann|2|116|2|1|1|46.5|85",
+      "Bo|3|101|3|1|2|52.3|86",
+      "Landlord||101|0|0|0||",
+    ]
+  })
+}
+
+test "the results are listed newest first, and each leads to its game" {
+  play(() => {
+    tab = short_season().open_tab("/seasons/1")
+    tab.click("Results")
+    expect rows(tab).map(row => Text(row.cut_last('|').0))
+      == ["Cy|116|Bo|116|1", "Bo|86|Cy|131|1", "Cy|101|Ann|46|1", "Ann|101|Bo|30|3"]
+    tab.click(css("a.row-link", text: "Ann"))
+    expect tab.texts(css(".next-starts li")) == ["Ann 101 → 131", "Bo 101 → 86"]
+  })
+}
+
+test "a season's champion and results stay as they were while the next is played" {
+  play(() => {
+    landlord = short_season()
+    landlord.send(Server.seasons.end(1))
+    _ = open_season("Spring")
+    landlord.send(Server.seasons.end(2))
+    _ = open_season("Summer")
+    beat(regular("Di"), signed_in("cy"))
+
+    tab = landlord.open_tab("/seasons")
+    expect tab.texts(css(".honors span")) == ["Summer", "Spring", "Winter"]
+    expect tab.texts(css(".honors b")) == ["Still to be won", "No games were played", "Cy, 146"]
+    tab.visit("/seasons/1")
+    expect tab.texts(css(".plaque")) == ["Champion Cy on 146"] and rows(tab).size == 3
+    tab.visit("/seasons/3?show=results")
+    expect tab.texts(css(".plaque")) == ["Leader Di on 131"] and rows(tab).size == 1
+    tab.visit("/seasons/4")
+    expect tab.is_visible("There's no such season.")
+  })
+}

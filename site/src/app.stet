@@ -8,6 +8,7 @@ import ./game_screen
 import ./landlord_screen
 import ./people_screen
 import ./reset_screens
+import ./season_screens
 import ./sign_in { SignInForm }
 
 const config = site.Config {}

@@ -54,6 +54,7 @@ pub view Shell(children: view()) in Layout {
             <Icon name={icons.swords}/>"Your game"
           </NavLink>
         }
+        <NavLink section="seasons" href="/seasons"><Icon name={icons.trophy}/>"Seasons"</NavLink>
         if @me.role is :landlord {
           <NavLink section="landlord" href="/landlord">
             <Icon name={icons.sliders_horizontal}/>"Limits"

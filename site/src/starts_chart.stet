@@ -20,6 +20,7 @@ pub view StartsChart(standings: Standings, own_id: Str) {
       </ol>
       <p class="axis"><span>"min {limits.shortest}"</span> <span>"max {limits.longest}"</span></p>
     </div>
+    <a href="/seasons/{standings.season.number}">"Averages and results"</a>
   </div>
 }
 

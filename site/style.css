@@ -21,12 +21,13 @@ h1 { font-size: 1.9rem }
 h2 { font-family: var(--font-heading); font-size: 1.35rem }
 h1, h2 { overflow-wrap: anywhere }
 
-.shell > header { background: var(--bottle); border-bottom: 3px solid var(--brass) }
+.shell > header { --background: var(--bottle); --muted-foreground: #c3d0c6; background: var(--bottle); border-bottom: 3px solid var(--brass) }
 .brand { font-family: var(--font-heading); font-size: 1.2rem }
 .brand .dartboard { width: 1.9rem; height: 1.9rem }
 .shell nav [aria-current] { background: #ffffff1c }
 .your-game { color: var(--brass); font-weight: 600 }
 .me { margin-inline-start: auto; color: inherit; text-decoration: none }
+.list > li { align-items: center; column-gap: 0.75rem }
 .columns { align-items: start }
 
 .chalkboard {

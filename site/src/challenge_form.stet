@@ -16,7 +16,7 @@ pub view ChallengeForm(own_start: Int, others: List<Regular>) {
       <OpponentField others={others}/>
       <fieldset>
         <legend>"Who throws first?"</legend>
-        <div class="row">
+        <div class="row" style.gap="1.5rem">
           <label><input type="radio" name="first" value="home" checked/> "I do"</label>
           <label><input type="radio" name="first" value="away"/> "They do"</label>
         </div>

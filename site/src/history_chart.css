@@ -2,7 +2,7 @@
 .mark, .games-axis { display: flex; color: var(--muted-foreground); font-size: 0.75rem }
 .mark { position: absolute; inset-inline: 0; align-items: center; justify-content: space-between; translate: 0 -50% }
 .mark::after { content: ""; width: calc(100% - 2.5rem); border-top: 1px solid var(--border) }
-.games-axis { justify-content: space-between; margin-top: -0.5rem; padding-inline-start: 2.5rem }
+.games-axis { justify-content: space-between; max-width: none; margin-top: -0.5rem; padding-inline-start: 2.5rem }
 
 svg { position: relative; display: block; width: 100%; height: 100%; overflow: visible }
 
@@ -22,11 +22,12 @@ polyline.dashed { stroke-dasharray: 6 4 }
 .legend button::before { content: ""; width: 1rem; border-top: 3px solid var(--series) }
 .legend .dashed::before { border-top-style: dotted }
 
-.series-1 { --series: var(--chart-1) }
-.series-2 { --series: var(--chart-2) }
-.series-3 { --series: var(--chart-3) }
-.series-4 { --series: var(--chart-4) }
-.series-5 { --series: var(--chart-5) }
-.series-6 { --series: var(--chart-6) }
-.series-7 { --series: var(--chart-7) }
-.series-8 { --series: var(--chart-8) }
+/* The palette's own series are mostly greens and blues, which are hard to tell apart as thin lines. */
+.series-1 { --series: #23935c }
+.series-2 { --series: #2f7fe0 }
+.series-3 { --series: #d9453a }
+.series-4 { --series: #c9950f }
+.series-5 { --series: #9560d6 }
+.series-6 { --series: #12a9b8 }
+.series-7 { --series: #e062ac }
+.series-8 { --series: #8b8172 }

@@ -11,13 +11,16 @@ import ./season_tables { LeagueTable, ResultsTable }
 view HonorsScreen() at "/seasons" in Shell {
   live seasons = await Server.standings.honors()
 
-  <title>"Honors"</title>
+  <title>"Champions"</title>
   <main class="flow narrow">
     <div class="honors">
-      <h1>"Honors"</h1>
+      <h1>"Champions"</h1>
       if @seasons.is_empty() { <p>"The first champion's name will go here."</p> }
       for season in @seasons { <Honor season={season}/> }
     </div>
+    if not @seasons.is_empty() {
+      <p class="muted">"Pick a season for its table and results."</p>
+    }
   </main>
 }
 

@@ -4,13 +4,13 @@ li { --bar: var(--chart-1); align-items: center; padding: 0.5rem; border-radius:
 .below { --bar: light-dark(#b8483c, #e58477) }
 .leader { --bar: light-dark(#b9861a, var(--brass)) }
 .idle { --bar: var(--input); color: var(--muted-foreground) }
-.own { background: var(--secondary) }
+.own { background: #e9bd5a24 }
 
 .place { color: var(--muted-foreground); text-align: end }
 .name { overflow: hidden; font-weight: 600; text-overflow: ellipsis; white-space: nowrap }
 b { font-size: 1.15rem; text-align: end }
 
-.track { position: relative; height: 0.6rem; border-radius: 1rem; background: var(--accent) }
+.track { position: relative; height: 0.6rem; border-radius: 1rem; background: #8883 }
 .track i { position: absolute; inset-block: 0 }
 .track .opening { inset-block: -0.45rem; width: 2px; translate: -50%; background: var(--input) }
 .track .bar { background: var(--bar); transition: left 0.6s, width 0.6s }

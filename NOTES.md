@@ -47,3 +47,4 @@ The brief leaves these open. Each says what the app does for now.
 - A season can't end while a game is open.
 - A request to call a game off lapses at the next turn or take-back.
 - Someone who is barred keeps their games and their place. Any game that they're in stays open for the landlord to settle.
+- The challenger says who throws first. In a rematch, the loser does.

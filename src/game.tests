@@ -71,7 +71,7 @@ test "the loser sees where the starts will go, and confirms" {
     anns.click("Confirm the result")
     expect becomes_true(1s, () => bos.is_visible("Confirmed by Ann."))
     expect bos.texts(css(".next-starts li")) == ["Ann 101 → 86", "Bo 101 → 131"]
-    expect buttons(bos).is_empty()
+    expect buttons(bos) == ["Rematch"]
   })
 }
 
@@ -87,6 +87,22 @@ test "one player asks to stop, and the other agrees" {
     anns.click("Yes, call it off")
     expect becomes_true(1s, () => bos.is_visible("Called off"))
     expect bos.count(css(".next-starts")) == 0
+  })
+}
+
+test "a rematch is from the new starts, and the loser throws first" {
+  play(() => {
+    (_, ann, bo) = (open_season(), regular("Ann"), regular("Bo"))
+    fixture = game_after(ann, bo, [101])
+    bo.send(Server.moves.confirm(fixture.seen()))
+    (anns, bos) = (watch(ann, fixture), watch(bo, fixture))
+    (asker, asked) = if each(true, false) { (anns, bos) } else { (bos, anns) }
+    asker.click("Rematch")
+    wait(2s)
+    asked.click("On to your next game")
+    asked.click("Game on")
+    expect becomes_true(1s, () => bos.is_visible("Your throw"))
+    expect bos.texts(css(".lit .left")) == ["86"]
   })
 }
 

@@ -44,7 +44,7 @@ view OpponentField(others: List<Regular>) {
 }
 
 // This is outside the form's view, which has gone by the time that the challenge is saved.
-action challenge(opponent_id: Text, first: Side) {
+pub action challenge(opponent_id: Text, first: Side) {
   skip if running
 
   id = await Server.moves.challenge(opponent_id, first)

@@ -1,4 +1,4 @@
-// What's happening in a game, and what this person can do about it.
+// What this person can do in a game.
 import calls { Seen }
 import icons { Icon }
 import widgets/dialog
@@ -6,9 +6,12 @@ import ../../share/sides { Side }
 import ../../src/game { Stamp }
 import ../../src/games { Details, Summary }
 import ../../src/moves
+import ./challenge_form
+import ./commentary { headline, name_of, remark, subject }
 import ./keypad { Keypad }
 
-pub view Controls(game: Details) {
+// `own_game_id` is the open game that this person is in, which may be another one.
+pub view Controls(game: Details, own_game_id: Text?) {
   <div class="card stack" tabindex="-1">
     <div role="status">
       <h2>{headline(game)}</h2>
@@ -31,6 +34,9 @@ pub view Controls(game: Details) {
       <button class="primary main" on.click={await Server.moves.confirm(Seen.of(game.stamp))}>
         "Confirm the result"
       </button>
+      if not game.my_actions.has(:take_back) {
+        <small>"If it's wrong, the winner or the landlord can take the last turn back."</small>
+      }
     }
     if game.wants_to_stop is some(side) {
       <p class="alert warning">"{subject(game, side)} asked to call this game off."</p>
@@ -38,42 +44,10 @@ pub view Controls(game: Details) {
     if not game.my_actions.is_empty() {
       <div class="row"><TakeBackButton game={game}/> <CallOffButton game={game}/></div>
     } else {
+      <WhatNext game={game} own_game_id={own_game_id}/>
       <a class="button" href="/">"Back to the board"</a>
     }
   </div>
-}
-
-fn name_of(game: Details, side: Side) -> Text { game.summary.scores.get(side).name }
-
-fn subject(game: Details, side: Side) -> Text {
-  if game.my_side == side { "You" } else { name_of(game, side) }
-}
-
-fn headline(game: Details) -> Text {
-  if game.summary.winner is some(side) { return "{subject(game, side)} won" }
-  if game.summary.phase is :challenged {
-    if game.my_side == :away { return "{name_of(game, :home)} has challenged you" }
-    return "Waiting for {name_of(game, :away)} to accept"
-  }
-
-  side = game.summary.thrower else return "Called off"
-  if game.my_side == side { "Your throw" } else { "{name_of(game, side)} to throw" }
-}
-
-fn remark(game: Details) -> Text? {
-  match game.summary.phase {
-    :challenged => "{subject(game, try game.summary.thrower)} will throw first."
-    :playing => {
-      turn = try game.taken_back
-      "{name_of(game, turn.side)}'s {turn.total} was taken back."
-    }
-    :won => {
-      loser = name_of(game, (try game.summary.winner).other())
-      "The starts move once {loser} or the landlord confirms it."
-    }
-    :confirmed => "Confirmed by {try game.closed_by}."
-    :called_off => "{try game.closed_by} called it off, so no starts moved."
-  }
 }
 
 view NextStarts(game: Summary) {
@@ -91,6 +65,23 @@ view NextStarts(game: Summary) {
       </li>
     }
   </ul>
+}
+
+view WhatNext(game: Details, own_game_id: Text?) {
+  own_side = game.my_side else return
+
+  if own_game_id is some(id) {
+    if id != game.summary.id {
+      <a class="button primary main" href="/games/{id}">"On to your next game"</a>
+    }
+  } else if game.summary.winner is some(winner) {
+    // By custom the loser throws first, and whoever challenges is the new game's home side.
+    first: Side = if winner == own_side { :away } else { :home }
+    opponent = game.summary.scores.get(own_side.other())
+    <button class="primary main" on.click={challenge_form.challenge(opponent.player_id, first)}>
+      "Rematch"
+    </button>
+  }
 }
 
 view TakeBackButton(game: Details) {

@@ -8,6 +8,8 @@ pub table Side.other(self) -> Side {
   :away => :home
 }
 
+claim every side: Side { side.other() != side }
+
 // One value for each side.
 pub data Pair<T> { home: T, away: T }
 

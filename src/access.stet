@@ -77,6 +77,8 @@ pub fn Viewer.refusal(self, game: Game, action: Action) -> Str? {
 
 // Returns the game if it's still as the viewer saw it, and they may do this to it.
 pub fn State.game_for(self, viewer: Viewer, seen: Seen<Stamp>, action: Action) -> Game {
+  claim if succeeds { @games.row(seen.value.id)?.revision == seen.value.revision }
+
   id = seen.value.id
   game = @game(viewer, id)
 

@@ -37,6 +37,17 @@ test "only the landlord can tell what a regular's email address is" with scenari
   })
 }
 
+test "a newcomer or a visitor can't tell what's been thrown" with scenarios {
+  set_time_limit(5m)
+  two_worlds.run(play, worlds => {
+    (_, ann, bo, newcomer) = (open_season(), regular("ann"), regular("bo"), joined("cy"))
+    seen = game_after(ann, bo, []).seen()
+    _ = worlds.secretly(owner: ann, outsiders: [newcomer, anonymous()], () => {
+      ann.post_call(Server.moves.throw(seen, 60))
+    })
+  })
+}
+
 // What a role may use comes after `except`, so that a route that's added later is refused too.
 const only_for_regulars =
   "/_calls/* except /_calls/account/* /_calls/reset/* /_calls/session /_calls/sign_out"

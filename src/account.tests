@@ -101,3 +101,13 @@ test "no two people have the same name, whether they join with it or change to i
     expect second.has_text(css(".shell > header"), "Big Bo")
   })
 }
+
+test "signing out clears every tab" with scenarios, test_tabs {
+  play(() => {
+    (_, tab) = (invited("ann"), open_tab("/"))
+    sign_in_by_form(tab, "ann", "a-password")
+    expect tab.is_visible("The board")
+    open_tab("/account").click("Sign out")
+    expect tab.is_visible("Sign in") and not tab.is_visible("The board")
+  })
+}

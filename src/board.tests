@@ -2,6 +2,8 @@ import test_tabs { css }
 import server/scenarios { becomes_true, wait }
 import ./helpers { beat, challenged, game_after, open_season, regular }
 import ./main { play }
+import ./moves
+import ./people
 
 with scenarios, test_tabs
 
@@ -49,5 +51,21 @@ test "the board lists the games that are open, and no others" {
       "Ed 101 Landlord 101 Waiting for Landlord to accept",
     ]
     expect not tab.is_visible("Challenge")
+  })
+}
+
+test "a challenge can be withdrawn after its opponent's invitation has been" {
+  play(() => {
+    (landlord, bo) = (open_season(), regular("Bo"))
+    landlord.send(Server.people.invite("Ann", "ann@example.com", :regular))
+    ann_id = bo.send(Server.board.regulars())[0].id
+    game_id = bo.send(Server.moves.challenge(ann_id, :home))
+    landlord.send(Server.people.withdraw(ann_id))
+
+    tab = bo.open_tab("/games/{game_id}")
+    expect tab.is_visible("Bo v Someone who left")
+    tab.click("Withdraw the challenge")
+    tab.visit("/")
+    expect tab.texts(css("option"))[1..] == ["Landlord (101)"]
   })
 }

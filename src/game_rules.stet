@@ -1,5 +1,5 @@
 // What the rules about games in rules.stet mean. These judge a change by the rows before and after
-// it. They don't call the code that decides whether to make one, so a slip there can't pass here.
+// it. They don't ask the referee, so a slip there can't pass here.
 part of state
 
 fn all_new_games(before: State, after: State, rule: fn(Game) -> Bool) -> Bool {
@@ -32,7 +32,7 @@ fn may_enter(after: State, game: Game, side: Side) -> Bool {
 fn keeps_its_history(before: Game?, after: Game?) -> Bool {
   was = before else return true
   now = after else return false
-  was.is_open()
+  was.stage is :challenged | :playing
     and now.season == was.season
     and now.players == was.players
     and now.leg.starts == was.leg.starts

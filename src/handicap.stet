@@ -21,13 +21,13 @@ pub fn Limits.allow(self, start: Start) -> Bool { @shortest <= start <= @longest
 
 pub fn Limits.next_start(self, start: Start, has_won: Bool) -> Start {
   claim @shortest <= result <= @longest
-  claim if @allow(start) {
+  claim if @shortest <= start <= @longest {
     result
       == if has_won { min(start + @win_step, @longest) } else { max(start - @loss_step, @shortest) }
   }
 
   // Winning never makes the next game easier, and losing never makes it harder.
-  claim if @allow(start) {
+  claim if @shortest <= start <= @longest {
     if has_won { result >= start } else { result <= start }
   }
 

@@ -83,3 +83,17 @@ export mutation call_off(user: User, edit db: State, seen: Seen<Stamp>) {
   game.move_to(:called_off(user.id))
   db.put_game(seen.value.id, game)
 }
+
+// Nothing calls this. It's here to be proved.
+pub fn a_turn_sent_twice_counts_once(
+  user: User,
+  edit db: State,
+  seen: Seen<Stamp>,
+  total: Total,
+) -> Bool {
+  claim result
+
+  throw(user, edit db, seen, total) catch _ { return true }
+  throw(user, edit db, seen, total) catch _ { return true }
+  false
+}

@@ -17,7 +17,12 @@ pub fn points_scored(turns: [Turn], side: Side) -> Int { turns.sum(turn => turn.
 pub data Leg { starts: Pair<Start>, first: Side, turns: List<Turn> = [] }
   where points_scored(turns, :home) <= starts.home and points_scored(turns, :away) <= starts.away
 
-pub fn Leg.new(starts: Pair<Start>, first: Side) -> Leg { Leg { starts, first } }
+pub fn Leg.new(starts: Pair<Start>, first: Side) -> Leg {
+  claim result.left(:home) == starts.home and result.left(:away) == starts.away
+  claim result.thrower() == first
+
+  Leg { starts, first }
+}
 
 pub fn Leg.left(self, side: Side) -> Int {
   claim 0 <= result <= @starts.get(side)

@@ -38,6 +38,8 @@ const possible_darts = all_darts()
 pub fn way_out(left: Int) -> List<Text>? { (try easiest_way(left, 3)).map(dart => dart.name) }
 
 fn easiest_way(left: Int, in_hand: Int) -> List<Dart>? {
+  claim terminates
+
   if left == 0 { return List<Dart>() }
   if left < 0 or left > 60 * in_hand { return none }
   var ways = List<List<Dart>>()

@@ -18,26 +18,7 @@ pub view Controls(game: Details, own_game_id: Text?) {
       if remark(game) is some(text) { <p class="muted">{text}</p> }
     </div>
     if game.summary.winner is not none { <NextStarts game={game.summary}/> }
-    if game.my_actions.has(:throw) and game.my_side is some(side) {
-      <Keypad
-        key={game.stamp.revision}
-        stamp={game.stamp}
-        left={game.summary.scores.get(side).left}
-      />
-    }
-    if game.my_actions.has(:accept) {
-      <button class="primary main" on.click={await Server.moves.accept(Seen.of(game.stamp))}>
-        "Game on"
-      </button>
-    }
-    if game.my_actions.has(:confirm) {
-      <button class="primary main" on.click={await Server.moves.confirm(Seen.of(game.stamp))}>
-        "Confirm the result"
-      </button>
-      if not game.my_actions.has(:take_back) {
-        <small>"If it's wrong, the winner or the landlord can take the last turn back."</small>
-      }
-    }
+    <MainMove game={game}/>
     if game.wants_to_stop is some(side) {
       <p class="alert warning">"{subject(game, side)} asked to call this game off."</p>
     }
@@ -48,6 +29,28 @@ pub view Controls(game: Details, own_game_id: Text?) {
       <a class="button" href="/">"Back to the board"</a>
     }
   </div>
+}
+
+fn seen(game: Details) -> Seen<Stamp> {
+  // allow(unchecked-edit): a game is meant to change as people watch it.
+  Seen.of(game.stamp)
+}
+
+view MainMove(game: Details) {
+  if game.my_actions.has(:throw) and game.my_side is some(side) {
+    <Keypad key={game.stamp.revision} seen={seen(game)} left={game.summary.scores.get(side).left}/>
+  }
+  if game.my_actions.has(:accept) {
+    <button class="primary main" on.click={await Server.moves.accept(seen(game))}>"Game on"</button>
+  }
+  if game.my_actions.has(:confirm) {
+    <button class="primary main" on.click={await Server.moves.confirm(seen(game))}>
+      "Confirm the result"
+    </button>
+    if not game.my_actions.has(:take_back) {
+      <small>"If it's wrong, the winner or the landlord can take the last turn back."</small>
+    }
+  }
 }
 
 view NextStarts(game: Summary) {
@@ -87,7 +90,7 @@ view WhatNext(game: Details, own_game_id: Text?) {
 view TakeBackButton(game: Details) {
   if game.my_actions.has(:take_back) and game.latest is some(turn) {
     whose = if game.my_side == turn.side { "my" } else { "{name_of(game, turn.side)}'s" }
-    <button on.click={await Server.moves.take_back(Seen.of(game.stamp))}>
+    <button on.click={await Server.moves.take_back(seen(game))}>
       <Icon name={icons.undo_2}/>
       "Take back {whose} {turn.total}"
     </button>
@@ -96,20 +99,20 @@ view TakeBackButton(game: Details) {
 
 view CallOffButton(game: Details) {
   if game.my_actions.has(:ask_to_stop) {
-    <button class="ghost" on.click={await Server.moves.ask_to_stop(Seen.of(game.stamp))}>
+    <button class="ghost" on.click={await Server.moves.ask_to_stop(seen(game))}>
       "Ask to stop"
     </button>
   } else if game.my_actions.has(:call_off) and game.summary.phase is :challenged {
-    <button on.click={await Server.moves.call_off(Seen.of(game.stamp))}>
+    <button on.click={await Server.moves.call_off(seen(game))}>
       if game.my_side == :away { "Not now" } else { "Withdraw the challenge" }
     </button>
   } else if game.my_actions.has(:call_off) {
-    <button class="ghost" on.click={call_off_if_sure(game.stamp)}>"Call it off"</button>
+    <button class="ghost" on.click={call_off_if_sure(seen(game))}>"Call it off"</button>
   }
 }
 
-// The stamp is from before the question, so a turn that's thrown meanwhile gets this refused.
-action call_off_if_sure(stamp: Stamp) {
+// `shown` is from before the question, so a turn that's thrown meanwhile gets this refused.
+action call_off_if_sure(shown: Seen<Stamp>) {
   skip if running
 
   is_sure = await dialog.confirm(
@@ -119,5 +122,5 @@ action call_off_if_sure(stamp: Stamp) {
     decline: "Play on",
     is_destructive: true,
   )
-  if is_sure { await Server.moves.call_off(Seen.of(stamp)) }
+  if is_sure { await Server.moves.call_off(shown) }
 }

@@ -7,14 +7,14 @@ import ../../src/moves
 
 const usual_totals = [26, 41, 45, 60, 85, 100]
 
-pub view Keypad(stamp: Stamp, left: Int) {
+pub view Keypad(seen: Seen<Stamp>, left: Int) {
   var typed = ""
 
   fn add_digit(digit: Int) {
     if @typed.size < 3 { @typed += "{digit}" }
   }
 
-  <form on.submit={await Server.moves.throw(Seen.of(stamp), read_total(@typed))}>
+  <form on.submit={await Server.moves.throw(seen, read_total(@typed))}>
     <div class="display">
       // The keys below take the place of a phone's own keyboard, which would cover the scores.
       <input

@@ -23,7 +23,7 @@ view LandlordScreen() at "/landlord" in Shell {
 }
 
 view NewSeasonForm(suggested: Terms) {
-  var draft = Draft.of(suggested)
+  var draft = Draft<Terms>.blank().preset((edit terms) => terms.set(suggested))
 
   <form class="card" edits={edit @draft} key={1} on.submit={open_season(form)}>
     <TermsFields terms={edit @draft} is_opening_fixed={false}/>

@@ -44,6 +44,7 @@ fn easiest_way(left: Int, in_hand: Int) -> List<Dart>? {
   if left < 0 or left > 60 * in_hand { return none }
   var ways = List<List<Dart>>()
   for dart in possible_darts {
+    // allow(deep-input): each call has one dart fewer in hand.
     var way = easiest_way(left - dart.points, in_hand - 1) else continue
     way.insert(0, dart)
     ways.push(way)

@@ -1,4 +1,5 @@
 import server/access_test { Customer }
+import server/request_search
 import server/scenarios { anonymous }
 import server/two_worlds
 import ./account { joined, signed_in }
@@ -20,6 +21,11 @@ test "each route refuses those who may not use it" with scenarios {
     :shared("/_calls/moves/challenge"),
     :shared("/_calls/standings/*"),
   ])
+}
+
+test "no generated request breaks a rule or gets a 500" (seed: request_search.Seed) with scenarios {
+  set_time_limit(10m)
+  request_search.run(play_in_season, seed, set_up_users, requests: 300)
 }
 
 // This plays a scene twice, changing only a secret, and fails if any route then sends an outsider

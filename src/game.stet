@@ -57,6 +57,8 @@ pub fn Game.move_to(edit self, take stage: Stage) {
 
 pub fn Game.throw(edit self, total: Total) {
   @revise()
+
+  // allow(slow-guard): a leg has a few dozen turns.
   @leg.throw(total)
 }
 

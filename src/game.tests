@@ -75,6 +75,16 @@ test "the loser sees where the starts will go, and confirms" {
   })
 }
 
+test "a start that's already at its limit is shown as staying there" {
+  play(() => {
+    (_, ann, bo) = (open_season(), regular("Ann"), regular("Bo"))
+    for _ in 0..2 { beat(ann, bo) }
+    tab = watch(bo, game_after(ann, bo, [151]))
+    expect tab.texts(css(".next-starts li"))
+      == ["Ann stays on the limit, 151", "Bo stays on the limit, 81"]
+  })
+}
+
 test "one player asks to stop, and the other agrees" {
   play(() => {
     (_, ann, bo) = (open_season(), regular("Ann"), regular("Bo"))

@@ -58,6 +58,29 @@ test "a win moves nothing on the chart until it's confirmed" {
   })
 }
 
+test "a player's form is their last five games, and their dot is at their start" {
+  play(() => {
+    (_, ann, bo) = (open_season(), regular("Ann"), regular("Bo"))
+    beat(bo, ann)
+    for _ in 0..5 { beat(ann, bo) }
+    tab = ann.open_tab("/")
+    expect tab.texts(css(".rung.own")) == ["1 Ann 151 WWWWW"]
+    expect tab.attribute(css(".own .tip"), "style") == "left: 100%;"
+    expect tab.attribute(css(".own .opening"), "style") == "left: 28%;"
+  })
+}
+
+test "the charts are drawn even if the limits leave starts no room to move" {
+  play(() => {
+    landlord = signed_in("landlord")
+    limits = Limits { ..test_limits, shortest: 101, longest: 101 }
+    landlord.send(Server.seasons.open(seasons.Terms { name: "Winter", limits }))
+    beat(regular("Ann"), regular("Bo"))
+    tab = landlord.open_tab("/")
+    expect bar(tab, 1) == "left: 50%; width: 0%;" and tab.texts(css(".mark")) == ["101"]
+  })
+}
+
 test "the longest start takes the title, and equal starts share it" {
   play(() => {
     (landlord, ann, bo, cy) = (open_season(), regular("Ann"), regular("Bo"), regular("Cy"))

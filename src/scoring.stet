@@ -43,6 +43,7 @@ pub fn Leg.thrower(self) -> Side { @turns.last()?.side.other() else @first }
 
 pub fn Leg.throw(edit self, total: Total) {
   require @winner() is none
+  claim never panics
   spec thrower = old @thrower()
   spec had = old @left(thrower)
   claim @left(thrower) == if total > had { had } else { had - total }

@@ -45,6 +45,8 @@ The brief leaves these open. Each says what the app does for now.
 - Only someone who has played a confirmed game in a season can lead it or win it.
 - A game moves starts by the limits that apply when it's confirmed.
 - A season can't end while a game is open.
+- A start can be from 1 to 9,999, and a step from 1 to 999.
+- An average counts a bust as a turn that scored nothing, and only confirmed games count.
 - A request to call a game off lapses at the next turn or take-back.
 - Someone who is barred keeps their games and their place. Any game that they're in stays open for the landlord to settle.
 - The challenger says who throws first. In a rematch, the loser does.

@@ -3,6 +3,7 @@ import ../../src/account { Me }
 import ../../src/board { Regular }
 import ../../src/standings
 import ./challenge_form { ChallengeForm }
+import ./dartboard { Dartboard }
 import ./game_card { GameCard }
 import ./history_chart { HistoryChart }
 import ./layout { Shell }
@@ -49,7 +50,8 @@ view WayIn(me: Me, regulars: List<Regular>) {
 }
 
 view NoSeason(is_landlord: Bool) {
-  <div class="card stack">
+  <div class="card pub-sign">
+    <Dartboard/>
     <h2>"No season is running"</h2>
     if is_landlord {
       <p class="muted">"Choose the opening start and the limits, and the regulars can begin."</p>

@@ -16,7 +16,7 @@ b { font-size: 1.15rem; text-align: end }
 .track .bar { background: var(--bar); transition: left 0.6s, width 0.6s }
 .track .tip { inset-block: -0.2rem; width: 1rem; translate: -50%; border-radius: 50%; background: var(--bar); transition: left 0.6s }
 
-.axis { grid-column: 3; display: flex; justify-content: space-between; color: var(--muted-foreground); font-size: 0.75rem }
+.axis { grid-column: 3; max-width: none; display: flex; justify-content: space-between; color: var(--muted-foreground); font-size: 0.75rem }
 
 .recent { color: var(--muted-foreground); font-size: 0.75rem; text-align: end }
 .recent span { display: inline-block; width: 1.25rem; margin-inline-start: 2px; border-radius: 0.25rem; font-weight: 700; line-height: 1.25rem; text-align: center }

@@ -12,9 +12,20 @@ pub data Asker { side: Side?, is_landlord: Bool }
 pub fn refusal(game: Game, asker: Asker, action: Action) -> Str? {
   // The saved data's rules would all hold if everything were refused, so these say what's allowed.
   spec is_playing = game.stage is :playing
+  claim if action is :accept {
+    (result is none) == (game.stage is :challenged and asker.side == :away)
+  }
+
   claim if action is :throw {
     (result is none)
       == (is_playing and game.leg.winner() is none and asker.side == game.leg.thrower())
+  }
+
+  claim if action is :take_back {
+    (result is none)
+      == (is_playing
+        and game.leg.turns.last() is some(latest)
+        and (asker.side == latest.side or asker.is_landlord))
   }
 
   claim if action is :confirm {
@@ -22,6 +33,21 @@ pub fn refusal(game: Game, asker: Asker, action: Action) -> Str? {
       == (is_playing
         and game.leg.winner() is some(winner)
         and (asker.side == winner.other() or asker.is_landlord))
+  }
+
+  spec is_player = asker.side is not none
+  claim if action is :ask_to_stop {
+    (result is none)
+      == (is_playing and is_player and not asker.is_landlord and game.wants_to_stop is none)
+  }
+
+  spec opponent_has_asked = asker.side is some(own) and game.wants_to_stop == own.other()
+  claim if action is :call_off {
+    (result is none) == match game.stage {
+      :challenged => is_player or asker.is_landlord
+      :playing => opponent_has_asked or asker.is_landlord
+      :confirmed(_) | :called_off(_) => false
+    }
   }
 
   // An onlooker can't touch a game, and a player can't walk out of one that's going badly.

@@ -1,10 +1,13 @@
 // What people do to a game. referee.stet says who may.
+//
+// rules.stet can't see a call, so it would pass a mutation that refused everyone, or saved
+// something other than what was sent. The claims here rule those out.
 import calls { Seen }
 import server/backend { Now, Tx, User }
 import ../share/darts { Total }
 import ../share/sides { Pair, Side }
 import ./game { Game, Stamp }
-import ./scoring { Leg }
+import ./scoring { Leg, Turn }
 import ./state { as_regular, State, Viewer }
 
 // Returns the new game's id.
@@ -47,24 +50,61 @@ fn check_both_are_free(db: State, viewer: Viewer, opponent_id: Str) {
 }
 
 export mutation accept(user: User, edit db: State, seen: Seen<Stamp>) {
+  spec id = seen.value.id
+  claim succeeds == (old db).is_fair_call(user, seen.value, :accept)
+  claim db.keeps_other_games(old db, id)
+  claim if succeeds { db.saved_game(id)?.stage is some(:playing) }
+
   var game = db.game_for(as_regular(user), seen, :accept)
   game.move_to(:playing)
   db.put_game(seen.value.id, game)
 }
 
 export mutation throw(user: User, edit db: State, seen: Seen<Stamp>, total: Total) {
+  spec id = seen.value.id
+  claim succeeds == (old db).is_fair_call(user, seen.value, :throw)
+  claim db.keeps_other_games(old db, id)
+
+  // One turn is added, which is the caller's and has the total that they sent.
+  claim if succeeds {
+    (old db).saved_game(id) is some(was)
+      and was.side_of(user.id) is some(side)
+      and db.saved_game(id) is some(now)
+      and now.leg.turns
+        == was.leg.turns + [Turn { side, total, is_bust: total > was.leg.left(side) }]
+  }
+
   var game = db.game_for(as_regular(user), seen, :throw)
   game.throw(total)
   db.put_game(seen.value.id, game)
 }
 
 export mutation take_back(user: User, edit db: State, seen: Seen<Stamp>) {
+  spec id = seen.value.id
+  claim succeeds == (old db).is_fair_call(user, seen.value, :take_back)
+  claim db.keeps_other_games(old db, id)
+  claim if succeeds {
+    (old db).saved_game(id) is some(was)
+      and db.saved_game(id) is some(now)
+      and now.taken_back is some(latest)
+      and was.leg.turns == now.leg.turns + [latest]
+  }
+
   var game = db.game_for(as_regular(user), seen, :take_back)
   game.take_back()
   db.put_game(seen.value.id, game)
 }
 
 export mutation confirm(user: User, now: Now, edit db: State, seen: Seen<Stamp>) {
+  spec id = seen.value.id
+
+  // By rules.stet, a game begins in a running season, and no season is ever removed.
+  spec has_season =
+    (old db).saved_game(id) is some(was) and (old db).saved_season(was.season) is not none
+  claim succeeds == ((old db).is_fair_call(user, seen.value, :confirm) and has_season)
+  claim db.keeps_other_games(old db, id)
+  claim if succeeds { db.saved_game(id)?.stage is some(:confirmed(_)) }
+
   viewer = as_regular(user)
   game = db.game_for(viewer, seen, :confirm)
   winner = game.leg.winner() else panic("the referee only lets a won game be confirmed")
@@ -72,6 +112,15 @@ export mutation confirm(user: User, now: Now, edit db: State, seen: Seen<Stamp>)
 }
 
 export mutation ask_to_stop(user: User, edit db: State, seen: Seen<Stamp>) {
+  spec id = seen.value.id
+  claim succeeds == (old db).is_fair_call(user, seen.value, :ask_to_stop)
+  claim db.keeps_other_games(old db, id)
+  claim if succeeds {
+    db.saved_game(id) is some(now)
+      and now.wants_to_stop is some(side)
+      and now.players.get(side) == user.id
+  }
+
   var game = db.game_for(as_regular(user), seen, :ask_to_stop)
   game.wants_to_stop = game.side_of(user.id)
   db.put_game(seen.value.id, game)
@@ -79,6 +128,11 @@ export mutation ask_to_stop(user: User, edit db: State, seen: Seen<Stamp>) {
 
 // This also declines or withdraws a challenge.
 export mutation call_off(user: User, edit db: State, seen: Seen<Stamp>) {
+  spec id = seen.value.id
+  claim succeeds == (old db).is_fair_call(user, seen.value, :call_off)
+  claim db.keeps_other_games(old db, id)
+  claim if succeeds { db.saved_game(id)?.stage is some(:called_off(_)) }
+
   var game = db.game_for(as_regular(user), seen, :call_off)
   game.move_to(:called_off(user.id))
   db.put_game(seen.value.id, game)

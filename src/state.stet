@@ -1,5 +1,5 @@
 // What the server saves. access.stet says who may see it, and rules.stet how it may change.
-part access, rules, game_rules, start_rules
+part access, rules, game_rules, start_rules, saved_rows
 
 import calls { Seen }
 import error

@@ -1,0 +1,24 @@
+// The saved rows, as other modules' claims speak of them. None of this is built, so it's no way
+// round access.stet. Nor does it call that file, whose slips the claims would then share.
+part of state
+
+pub spec fn State.saved_season(self, number: Int) -> Season? { @seasons.row(number) }
+pub spec fn State.saved_game(self, id: Text) -> Game? { @games.row(id) }
+
+pub spec fn State.keeps_other_games(self, was: State, id: Text) -> Bool {
+  every other: Text { other == id or @games.row(other) == was.games.row(other) }
+}
+
+pub spec fn is_let_in(user: User) -> Bool { user.role >= Role.regular.rank() }
+pub spec fn is_landlord(user: User) -> Bool { user.role >= Role.landlord.rank() }
+
+// The referee's claims say just when this is true.
+pub spec fn may(user: User, game: Game, action: Action) -> Bool {
+  asker = Asker { side: game.side_of(user.id), is_landlord: is_landlord(user) }
+  is_let_in(user) and referee.refusal(game, asker, action) is none
+}
+
+// Whether the game is still as the user saw it, and they may do this to it.
+pub spec fn State.is_fair_call(self, user: User, stamp: Stamp, action: Action) -> Bool {
+  @games.row(stamp.id) is some(game) and game.revision == stamp.revision and may(user, game, action)
+}

@@ -39,8 +39,13 @@ fn keeps_its_history(before: Game?, after: Game?) -> Bool {
     and now.leg.first == was.leg.first
 }
 
+pub fn never_goes_back(before: Game?, after: Game?) -> Bool {
+  was = before else return true
+  after is some(now) and now.revision >= was.revision
+}
+
 fn turns_are_fair(was: Game, now: Game, tx: Tx) -> Bool {
-  if now.leg.turns == was.leg.turns { return now.revision >= was.revision }
+  if now.leg.turns == was.leg.turns { return true }
   was.stage is :playing
     and now.stage is :playing
     and now.revision > was.revision

@@ -8,7 +8,7 @@ import ../share/darts { Total }
 import ../share/sides { Pair, Side }
 import ./game { Game, Stamp }
 import ./scoring { Leg, Turn }
-import ./state { as_regular, State, Viewer }
+import ./state { as_regular, never_goes_back, State, Viewer }
 
 // Returns the new game's id.
 export mutation challenge(
@@ -138,16 +138,30 @@ export mutation call_off(user: User, edit db: State, seen: Seen<Stamp>) {
   db.put_game(seen.value.id, game)
 }
 
-// Nothing calls this. It's here to be proved.
+// Nothing calls this. It's here to prove that once a turn is saved, a copy is refused however late
+// it comes. `later` is the saved data after each change in between. Those may be any changes that
+// keep one of the rules in rules.stet, so this covers a take-back, and mutations yet to be written.
 pub fn a_turn_sent_twice_counts_once(
   user: User,
   edit db: State,
   seen: Seen<Stamp>,
   total: Total,
-) -> Bool {
+  later: [State],
+) -> ProofOnly<Bool> {
   claim result
 
-  throw(user, edit db, seen, total) catch _ { return true }
-  throw(user, edit db, seen, total) catch _ { return true }
-  false
+  id = seen.value.id
+  throw(user, edit db, seen, total) catch _ { return proof_only(true) }
+  spec var kept_rule = true
+  for next in later {
+    invariant if kept_rule {
+      db.saved_game(id) is some(game) and game.revision > seen.value.revision
+    }
+
+    spec kept_rule = kept_rule and never_goes_back(db.saved_game(id), next.saved_game(id))
+    db = copy next
+  }
+
+  throw(user, edit db, seen, total) catch _ { return proof_only(true) }
+  proof_only(not kept_rule)
 }

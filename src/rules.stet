@@ -47,6 +47,12 @@ pub State is saved_state.Stored {
     )
     proved require kept_turns
 
+    kept_revisions = tx.keeps_rule(
+      "a game never goes back to an earlier revision, so a call that's out of date stays so",
+      after.games.all_changes(before.games, (_, was, now) => never_goes_back(was, now)),
+    )
+    proved require kept_revisions
+
     kept_stages = tx.keeps_rule(
       "only those who may accept, confirm or call off a game do so",
       all_edited_games(before, after, (was, now) => stage_is_fair(was, now, tx)),

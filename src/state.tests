@@ -131,6 +131,19 @@ test "a turn always makes a new revision, so that a copy of it is out of date" {
   expect not pub_after([60]).allows("bo", db => db.edit_game(game => game.leg.throw(45)))
 }
 
+test "a game never goes back to an earlier revision, so a call that's out of date stays so" {
+  var before = pub_after([60])
+  before.edit_game(game => game.throw(45))
+  expect before.allows("lou", db => db.edit_game(game => { game.revision += 1 }))
+  expect not before.allows("lou", db => db.edit_game(game => { game.revision -= 1 }))
+
+  // Putting the game back just as it was would let a late copy of the 45 count.
+  expect not before.allows("bo", db => db.edit_game(game => {
+    game.leg.take_back()
+    game.revision -= 1
+  }))
+}
+
 test "only the latest turn is taken back, by its thrower or the landlord" {
   before = pub_after([60, 45])
   expect before.allows(each("bo", "lou"), db => db.edit_game(game => game.take_back()))

@@ -92,4 +92,9 @@ fn may_call_off(game: Game, tx: Tx) -> Bool {
   game.wants_to_stop is some(side) and is_by(game, side.other(), tx)
 }
 
+// Otherwise a player could keep their opponent's request in hand, and use it once they'd lost.
+fn drops_old_request(was: Game, now: Game) -> Bool {
+  now.wants_to_stop is none or (now.leg.turns == was.leg.turns and now.stage == was.stage)
+}
+
 fn is_by(game: Game, side: Side, tx: Tx) -> Bool { game.players.get(side) == tx.user_id }

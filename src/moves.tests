@@ -123,3 +123,15 @@ test "a request to stop lapses at the next turn, so it can't be used to wipe out
     expect refusal(bo, Server.moves.call_off(fixture.seen())).starts_with("It takes both players")
   })
 }
+
+test "a request to stop lapses at a take-back, and a late copy doesn't revive it" {
+  play(() => {
+    (_, ann, bo) = (open_season(), regular("Ann"), regular("Bo"))
+    fixture = game_after(ann, bo, [60, 100])
+    asking = Server.moves.ask_to_stop(fixture.seen())
+    ann.send(asking)
+    bo.send(Server.moves.take_back(fixture.seen()))
+    expect refusal(ann, asking).starts_with("The game had moved on")
+    expect refusal(bo, Server.moves.call_off(fixture.seen())).starts_with("It takes both players")
+  })
+}

@@ -59,6 +59,12 @@ pub State is saved_state.Stored {
     )
     proved require kept_stages
 
+    kept_requests = tx.keeps_rule(
+      "a request to stop lapses once the game moves on",
+      all_edited_games(before, after, (was, now) => drops_old_request(was, now)),
+    )
+    proved require kept_requests
+
     kept_current = tx.keeps_rule(
       "a game begins from each player's current start",
       all_new_games(before, after, game => has_current_starts(after, game)),

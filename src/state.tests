@@ -181,6 +181,28 @@ test "it takes both players or the landlord to call off a game that's been accep
     == (who is "ann" | "lou")
 }
 
+test "a request to stop lapses once the game moves on" {
+  (action, keeps_request) = (each(Action.accept, Action.throw, Action.take_back), each(false, true))
+  var before = match action {
+    :accept => pub_after([], :challenged)
+    :throw => pub_after([60])
+    else => pub_after([60, 45])
+  }
+
+  before.edit_game(game => { game.wants_to_stop = :away })
+  is_allowed = before.allows("bo", db => db.edit_game(game => {
+    match action {
+      :accept => game.move_to(:playing)
+      :throw => game.throw(45)
+      else => game.take_back()
+    }
+
+    if keeps_request { game.wants_to_stop = :away }
+  }))
+
+  expect is_allowed != keeps_request
+}
+
 test "a season doesn't end while a game is open" {
   expect not pub_after([], each(Stage.challenged, Stage.playing))
     .allows("lou", db => db.end_winter())

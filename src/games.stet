@@ -5,7 +5,8 @@ import ../share/sides { Pair, Side }
 import ./game { Game, Stamp }
 import ./referee { Action }
 import ./scoring { Leg, Turn }
-import ./state { as_regular, State, Viewer }
+import ./state { as_regular, is_let_in, may, State, Viewer }
+import ./true_scores { counts_down, is_true_chalk, is_true_summary, points, turns_of }
 
 pub type Phase = challenged | playing | won | confirmed | called_off
 
@@ -52,6 +53,25 @@ pub data GameResult {
 pub GameResult is fields.Fields
 
 export query details(user: User, db: State, id: Text) -> Details {
+  spec exists = db.saved_game(id) is some(saved) and db.saved_season(saved.season) is not none
+  claim succeeds == (is_let_in(user) and exists)
+  claim if succeeds and db.saved_game(id) is some(saved) {
+    result.summary.id == id and is_true_summary(result.summary, db, saved)
+  }
+
+  claim if succeeds and db.saved_game(id) is some(saved) {
+    is_true_chalk(result.chalk.home, saved.leg, :home)
+      and is_true_chalk(result.chalk.away, saved.leg, :away)
+      and result.latest == saved.leg.turns.last()
+  }
+
+  // The screen offers just the moves that would be accepted, if they were sent with its stamp.
+  claim if succeeds {
+    result.stamp.id == id and every action: Action {
+      result.my_actions.has(action) == db.is_fair_call(user, result.stamp, action)
+    }
+  }
+
   viewer = as_regular(user)
   game = db.game(viewer, id)
   Details {
@@ -90,6 +110,8 @@ fn result_of(db: State, viewer: Viewer, id: Str, game: Game) -> GameResult? {
 }
 
 pub fn summarize(db: State, viewer: Viewer, id: Str, game: Game) -> Summary {
+  claim if succeeds { result.id == id and is_true_summary(result, db, game) }
+
   phase = phase_of(game)
   Summary {
     id,
@@ -126,8 +148,13 @@ fn score(db: State, viewer: Viewer, game: Game, side: Side) -> Score {
 }
 
 fn chalk_up(leg: Leg, side: Side) -> List<ChalkLine> {
+  claim is_true_chalk(result, leg, side)
+
   var lines = List<ChalkLine>(), left: Int = leg.starts.get(side)
-  for turn in leg.turns {
+  for at, turn in leg.turns {
+    invariant counts_down(lines, leg.starts.get(side), turns_of(leg.turns[..at], side))
+    invariant left == leg.starts.get(side) - points(turns_of(leg.turns[..at], side))
+
     if turn.side != side { continue }
     left -= turn.points_for(side)
     lines.push(ChalkLine { total: turn.total, is_bust: turn.is_bust, left })

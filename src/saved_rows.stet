@@ -5,6 +5,15 @@ part of state
 pub spec fn State.saved_season(self, number: Int) -> Season? { @seasons.row(number) }
 pub spec fn State.saved_game(self, id: Text) -> Game? { @games.row(id) }
 
+// This is none for someone who has no confirmed game that season.
+pub spec fn State.saved_start(self, season: Int, player_id: Text) -> Start? {
+  @starts.row((season, player_id))?.start
+}
+
+pub spec fn State.goes_by(self, player_id: Text, name: Text) -> Bool {
+  name == (@players.row(player_id)?.name else "Someone who left")
+}
+
 pub spec fn State.keeps_other_games(self, was: State, id: Text) -> Bool {
   every other: Text { other == id or @games.row(other) == was.games.row(other) }
 }

@@ -7,6 +7,7 @@ import server/backend { Now, Tx, User }
 import ../share/darts { Total }
 import ../share/sides { Pair, Side }
 import ./game { Game, Stamp }
+import ./games
 import ./scoring { Leg, Turn }
 import ./state { as_regular, never_goes_back, State, Viewer }
 
@@ -164,4 +165,24 @@ pub fn a_turn_sent_twice_counts_once(
 
   throw(user, edit db, seen, total) catch _ { return proof_only(true) }
   proof_only(not kept_rule)
+}
+
+// Nothing calls this either. It proves that the next starts which a screen shows are the ones that
+// confirming saves, if nothing has changed in between.
+pub fn confirming_saves_the_starts_shown(
+  user: User,
+  now: Now,
+  edit db: State,
+  seen: Seen<Stamp>,
+) -> ProofOnly<Bool> {
+  claim result
+
+  shown = games.details(user, db, seen.value.id) catch _ { return proof_only(true) }
+  confirm(user, now, edit db, seen) catch _ { return proof_only(true) }
+  proof_only(
+    db.saved_game(seen.value.id) is some(game) and every side: Side {
+      db.saved_start(game.season, game.players.get(side)) is some(saved)
+        and shown.summary.scores.get(side).next_start == saved
+    }
+  )
 }

@@ -128,6 +128,8 @@ pub fn State.start(self, viewer: Viewer, season: Int, player_id: Str) -> Start {
 
 // The start of everyone who has played a confirmed game, by their id.
 pub fn State.moved_starts(self, _viewer: Viewer, season: Int) -> Map<Text, Start> {
+  claim every id: Text { result.get(id) == @saved_start(season, id) }
+
   Map.of(@starts.all().under(season).to_list(), ((key, moved)) => (key.1, moved.start))
 }
 

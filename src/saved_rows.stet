@@ -4,6 +4,7 @@ part of state
 
 pub spec fn State.saved_season(self, number: Int) -> Season? { @seasons.row(number) }
 pub spec fn State.saved_game(self, id: Text) -> Game? { @games.row(id) }
+pub spec fn State.latest_season(self) -> Int { @seasons.size() }
 
 // This is none for someone who has no confirmed game that season.
 pub spec fn State.saved_start(self, season: Int, player_id: Text) -> Start? {

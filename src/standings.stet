@@ -5,7 +5,8 @@ import ../share/sides { Side }
 import ./game { Game }
 import ./handicap { Limits }
 import ./scoring { Start }
-import ./state { as_regular, State, Viewer }
+import ./state { as_regular, is_let_in, State, Viewer }
+import ./true_standings { is_true_heading, is_true_lead }
 
 // One of a player's games. `number` counts all of the season's, from 1.
 pub data Outcome { number: Int, has_won: Bool, next_start: Int }
@@ -30,17 +31,33 @@ pub data Standings { season: Heading, limits: Limits, game_count: Int, players: 
 
 // The season that's running, or else the last to end.
 export query latest(user: User, db: State) -> Standings? {
+  claim if succeeds {
+    if result is some(shown) {
+      is_true_heading(shown.season, db, db.latest_season())
+    } else {
+      db.latest_season() == 0
+    }
+  }
+
   viewer = as_regular(user)
   number = db.season_count(viewer)
   if number == 0 { none } else { work_out(db, viewer, number) }
 }
 
 export query of_season(user: User, db: State, number: Int) -> Standings {
+  claim succeeds == (is_let_in(user) and db.saved_season(number) is not none)
+  claim if succeeds { is_true_heading(result.season, db, number) }
+
   work_out(db, as_regular(user), number)
 }
 
 // Every season, newest first.
 export query honors(user: User, db: State) -> List<Heading> {
+  claim if succeeds {
+    result.size == db.latest_season()
+      and every i, shown in result { is_true_heading(shown, db, db.latest_season() - i) }
+  }
+
   viewer = as_regular(user)
   count = db.season_count(viewer)
   List.filled_by(count, i => heading(db, viewer, count - i))
@@ -103,12 +120,18 @@ fn Standing.count_game(edit self, number: Int, game: Game, side: Side) {
 }
 
 fn heading(db: State, viewer: Viewer, number: Int) -> Heading {
+  claim succeeds == (db.saved_season(number) is not none)
+  claim if succeeds { is_true_heading(result, db, number) }
+
   season = db.season(viewer, number)
-  lead = lead_of(db, viewer, db.moved_starts(viewer, number))
+  lead = lead_of(db, viewer, number)
   Heading { number, name: season.name, opened: season.opened, ended: season.ended, lead }
 }
 
-fn lead_of(db: State, viewer: Viewer, starts: Map<Text, Start>) -> Lead? {
+fn lead_of(db: State, viewer: Viewer, number: Int) -> Lead? {
+  claim is_true_lead(result, db, number)
+
+  starts = db.moved_starts(viewer, number)
   names = handicap.leaders(starts).map(id => db.name_of(viewer, id))
   Lead { names: names.sorted_by(name => unicode.name_key(name)), start: try starts.values().max() }
 }

@@ -6,11 +6,17 @@ import ./games { ChalkLine, Phase, Score, Summary }
 import ./scoring { Leg, Turn }
 import ./state { State }
 
-pub spec fn points(turns: [Turn]) -> Int { turns.sum(turn => if turn.is_bust { 0 } else { turn.total }) }
+pub spec fn points(turns: [Turn]) -> Int {
+  turns.sum(turn => if turn.is_bust { 0 } else { turn.total })
+}
 
-pub spec fn turns_of(turns: [Turn], side: Side) -> [Turn] { turns.filter(turn => turn.side == side) }
+pub spec fn turns_of(turns: [Turn], side: Side) -> [Turn] {
+  turns.filter(turn => turn.side == side)
+}
 
-spec fn remaining(leg: Leg, side: Side) -> Int { leg.starts.get(side) - points(turns_of(leg.turns, side)) }
+spec fn remaining(leg: Leg, side: Side) -> Int {
+  leg.starts.get(side) - points(turns_of(leg.turns, side))
+}
 
 spec fn side_on_zero(leg: Leg) -> Side? {
   if remaining(leg, :home) == 0 { return :home }

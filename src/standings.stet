@@ -6,7 +6,9 @@ import ./game { Game }
 import ./handicap { Limits }
 import ./scoring { Start }
 import ./state { as_regular, is_let_in, State, Viewer }
-import ./true_standings { is_true_heading, is_true_lead }
+import ./true_standings {
+  are_true_standings, is_longest_first, is_true_heading, is_true_lead, is_true_row,
+}
 
 // One of a player's games. `number` counts all of the season's, from 1.
 pub data Outcome { number: Int, has_won: Bool, next_start: Int }
@@ -33,7 +35,7 @@ pub data Standings { season: Heading, limits: Limits, game_count: Int, players: 
 export query latest(user: User, db: State) -> Standings? {
   claim if succeeds {
     if result is some(shown) {
-      is_true_heading(shown.season, db, db.latest_season())
+      are_true_standings(shown, db, as_regular(user), db.latest_season())
     } else {
       db.latest_season() == 0
     }
@@ -46,7 +48,7 @@ export query latest(user: User, db: State) -> Standings? {
 
 export query of_season(user: User, db: State, number: Int) -> Standings {
   claim succeeds == (is_let_in(user) and db.saved_season(number) is not none)
-  claim if succeeds { is_true_heading(result.season, db, number) }
+  claim if succeeds { are_true_standings(result, db, as_regular(user), number) }
 
   work_out(db, as_regular(user), number)
 }
@@ -64,27 +66,47 @@ export query honors(user: User, db: State) -> List<Heading> {
 }
 
 fn work_out(db: State, viewer: Viewer, number: Int) -> Standings {
+  claim succeeds == (db.saved_season(number) is not none)
+  claim if succeeds { are_true_standings(result, db, viewer, number) }
+
   games = db.confirmed_games(viewer, number)
   var players = starts_and_places(db, viewer, number)
-  for i, (_, game) in games {
-    for side in Side.all {
-      if edit players.get(game.players.get(side)) is some(player) {
-        player.count_game(i + 1, game, side)
-      }
-    }
-  }
-
+  count_games(edit players, games)
   Standings {
     season: heading(db, viewer, number),
     limits: db.season(viewer, number).limits,
     game_count: games.size,
-    players: players.values()
-      .sorted_by(player => (player.place is none, -player.start, unicode.name_key(player.name))),
+    players: ranked(players),
   }
+}
+
+fn ranked(players: Map<Text, Standing>) -> List<Standing> {
+  proved require every id, player in players { player.player_id == id }
+  claim is_longest_first(result)
+  claim result.all_distinct(row => row.player_id)
+  claim every row in result {
+    players.get(row.player_id) is some(player) and identical(player, row)
+  }
+
+  claim every id, _ in players {
+    any row in result { row.player_id == id }
+  }
+
+  players.values()
+    .sorted_by(player => (player.place is none, -player.start, unicode.name_key(player.name)))
 }
 
 // This has everyone who has played, and while the season runs, the regulars who still might.
 fn starts_and_places(db: State, viewer: Viewer, number: Int) -> Map<Text, Standing> {
+  claim if db.saved_season(number) is not none { succeeds }
+  claim if succeeds {
+    every id, row in result { row.player_id == id and is_true_row(row, db, viewer, number) }
+  }
+
+  claim if succeeds {
+    every id: Text { db.saved_start(number, id) is none or result.has(id) }
+  }
+
   starts = db.moved_starts(viewer, number)
   var ids = starts.keys()
   if db.running_season(viewer) == number { ids += db.regulars(viewer).map(((id, _)) => id) }
@@ -105,6 +127,23 @@ fn starts_and_places(db: State, viewer: Viewer, number: Int) -> Map<Text, Standi
 fn place_of(starts: Map<Text, Start>, player_id: Str) -> Int? {
   own = try starts.get(player_id)
   1 + starts.count((_, other) => other > own)
+}
+
+fn count_games(edit players: Map<Text, Standing>, games: [(Text, Game)]) {
+  claim every id: Text { players.has(id) == (old players).has(id) }
+  claim every id, now in players {
+    (old players).get(id) is some(was)
+      and (now.player_id, now.name, now.start, now.place)
+        == (was.player_id, was.name, was.start, was.place)
+  }
+
+  for i, (_, game) in games {
+    for side in Side.all {
+      if edit players.get(game.players.get(side)) is some(player) {
+        player.count_game(i + 1, game, side)
+      }
+    }
+  }
 }
 
 fn Standing.count_game(edit self, number: Int, game: Game, side: Side) {

@@ -1,6 +1,6 @@
 // What a screen has to be told about a season's saved starts. The queries' claims use these.
-import ./standings { Heading, Lead }
-import ./state { State }
+import ./standings { Heading, Lead, Standing, Standings }
+import ./state { State, Viewer }
 
 // The lead is the longest saved start, with the name of everyone who is on it, and no other.
 pub spec fn is_true_lead(shown: Lead?, db: State, season: Int) -> Bool {
@@ -26,4 +26,35 @@ pub spec fn is_true_heading(heading: Heading, db: State, number: Int) -> Bool {
     and heading.name == season.name
     and heading.ended == season.ended
     and is_true_lead(heading.lead, db, number)
+}
+
+// A place is one more than the number of longer starts. `moved_starts` is proved to be just the
+// season's saved starts.
+pub spec fn is_true_row(row: Standing, db: State, viewer: Viewer, number: Int) -> Bool {
+  db.goes_by(row.player_id, row.name)
+    and if db.saved_start(number, row.player_id) is some(own) {
+      row.start == own
+        and row.place == 1 + db.moved_starts(viewer, number).count((_, other) => other > own)
+    } else {
+      db.saved_season(number) is some(season)
+        and row.start == season.limits.opening
+        and row.place is none
+    }
+}
+
+pub spec fn is_longest_first(rows: [Standing]) -> Bool {
+  every i in 1..rows.size {
+    rows[i].place is none or (rows[i - 1].place is not none and rows[i - 1].start >= rows[i].start)
+  }
+}
+
+// Everyone who has played is listed, and nobody twice.
+pub spec fn are_true_standings(shown: Standings, db: State, viewer: Viewer, number: Int) -> Bool {
+  is_true_heading(shown.season, db, number)
+    and every row in shown.players { is_true_row(row, db, viewer, number) }
+    and is_longest_first(shown.players)
+    and shown.players.all_distinct(row => row.player_id)
+    and every id: Text {
+      db.saved_start(number, id) is none or any row in shown.players { row.player_id == id }
+    }
 }

@@ -95,16 +95,38 @@ const moved_on =
   "The game had moved on before that arrived, so it changed nothing. Check the score."
 
 pub fn State.is_in_game(self, _viewer: Viewer, player_id: Str) -> Bool {
+  claim result == @is_busy(player_id)
+
   @games.count_by(it => it.open_for_player, player_id) > 0
 }
 
 pub fn State.open_games(self, _viewer: Viewer, season: Int) -> List<(Text, Game)> {
+  claim every (id, game) in result {
+    @saved_game(id) == game and game.season == season and is_unsettled(game)
+  }
+
+  claim every id: Text {
+    if @saved_game(id) is some(game) and game.season == season and is_unsettled(game) {
+      any row in result { row.0 == id }
+    }
+  }
+
   @games.all_with_key(it => it.open_in_season, season).to_list()
 }
 
 // These are in the order that they began. Nobody is in two at once, so each player's are also in
 // the order that they were confirmed.
 pub fn State.confirmed_games(self, _viewer: Viewer, season: Int) -> List<(Text, Game)> {
+  claim every (id, game) in result {
+    @saved_game(id) == game and game.season == season and game.stage is :confirmed(_)
+  }
+
+  claim every id: Text {
+    if @saved_game(id) is some(game) and game.season == season and game.stage is :confirmed(_) {
+      any row in result { row.0 == id }
+    }
+  }
+
   var found = @games.all_with_key(it => it.season, season).to_list()
   found.retain(((_, game)) => game.stage is :confirmed(_))
   found
@@ -112,10 +134,14 @@ pub fn State.confirmed_games(self, _viewer: Viewer, season: Int) -> List<(Text, 
 
 // This counts challenges too, even those that were declined.
 pub fn State.has_games(self, _viewer: Viewer, season: Int) -> Bool {
+  claim result == @has_begun(season)
+
   @games.count_by(it => it.season, season) > 0
 }
 
 pub fn State.has_open_games(self, _viewer: Viewer, season: Int) -> Bool {
+  claim result == @has_unsettled_game(season)
+
   @games.count_by(it => it.open_in_season, season) > 0
 }
 

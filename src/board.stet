@@ -2,7 +2,8 @@
 import unicode
 import server/backend { User }
 import ./games { summarize, Summary }
-import ./state { as_regular, State }
+import ./state { as_regular, is_unsettled, State }
+import ./true_scores { is_true_summary }
 
 // `start` is none between seasons.
 pub data Regular { key id: Text, name: Text, start: Int?, is_in_game: Bool }
@@ -21,6 +22,24 @@ export query regulars(user: User, db: State) -> List<Regular> {
 }
 
 export query open_games(user: User, db: State) -> List<Summary> {
+  claim if succeeds {
+    every shown in result {
+      db.saved_game(shown.id) is some(saved)
+        and is_unsettled(saved)
+        and is_true_summary(shown, db, saved)
+    }
+  }
+
+  claim if succeeds and db.is_in_season() {
+    every id: Text {
+      if db.saved_game(id) is some(saved)
+          and saved.season == db.latest_season()
+          and is_unsettled(saved) {
+        any shown in result { shown.id == id }
+      }
+    }
+  }
+
   viewer = as_regular(user)
   season = db.running_season(viewer) else return []
   db.open_games(viewer, season).map(((id, game)) => summarize(db, viewer, id, game))

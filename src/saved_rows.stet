@@ -6,6 +6,10 @@ pub spec fn State.saved_season(self, number: Int) -> Season? { @seasons.row(numb
 pub spec fn State.saved_game(self, id: Text) -> Game? { @games.row(id) }
 pub spec fn State.latest_season(self) -> Int { @seasons.size() }
 
+pub spec fn State.is_in_season(self) -> Bool {
+  @seasons.row(@latest_season()) is some(season) and season.ended is none
+}
+
 // This is none for someone who has no confirmed game that season.
 pub spec fn State.saved_start(self, season: Int, player_id: Text) -> Start? {
   @starts.row((season, player_id))?.start
@@ -13,6 +17,26 @@ pub spec fn State.saved_start(self, season: Int, player_id: Text) -> Start? {
 
 pub spec fn State.goes_by(self, player_id: Text, name: Text) -> Bool {
   name == (@players.row(player_id)?.name else "Someone who left")
+}
+
+pub spec fn is_unsettled(game: Game) -> Bool { game.stage is :challenged | :playing }
+
+pub spec fn State.is_busy(self, player_id: Text) -> Bool {
+  any id: Text {
+    @games.row(id) is some(game)
+      and is_unsettled(game)
+      and (game.players.home == player_id or game.players.away == player_id)
+  }
+}
+
+pub spec fn State.has_begun(self, season: Int) -> Bool {
+  any id: Text { @games.row(id) is some(game) and game.season == season }
+}
+
+pub spec fn State.has_unsettled_game(self, season: Int) -> Bool {
+  any id: Text {
+    @games.row(id) is some(game) and game.season == season and is_unsettled(game)
+  }
 }
 
 pub spec fn State.keeps_other_games(self, was: State, id: Text) -> Bool {

@@ -169,5 +169,10 @@ pub fn State.next_starts(self, viewer: Viewer, game: Game, winner: Side) -> Pair
 }
 
 pub fn State.starts_would_fit(self, _viewer: Viewer, season: Int, limits: Limits) -> Bool {
+  claim result == every id: Text {
+    if @saved_start(season, id) is some(start) { limits.shortest <= start <= limits.longest }
+  }
+
+  prove every key: (Int, Text) { @starts.row(key)?.start == @saved_start(key.0, key.1) }
   @starts.all().under(season).values().all(moved => limits.allow(moved.start))
 }

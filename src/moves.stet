@@ -9,7 +9,7 @@ import ../share/sides { Pair, Side }
 import ./game { Game, Stamp }
 import ./games
 import ./scoring { Leg, Turn }
-import ./state { as_regular, never_goes_back, State, Viewer }
+import ./state { as_regular, is_let_in, never_goes_back, State, Viewer }
 
 // Returns the new game's id.
 export mutation challenge(
@@ -19,6 +19,21 @@ export mutation challenge(
   opponent_id: Text,
   first: Side,
 ) -> Text {
+  spec was = old db
+  claim succeeds
+    == (is_let_in(user)
+      and was.is_in_season()
+      and opponent_id != user.id
+      and was.is_on_board(user.id)
+      and was.is_on_board(opponent_id)
+      and not was.is_busy(user.id)
+      and not was.is_busy(opponent_id))
+  claim if succeeds {
+    db.saved_game(result) is some(game)
+      and game.players == Pair { home: user.id, away: opponent_id }
+      and game.leg.first == first
+  }
+
   viewer = as_regular(user)
   season = db.running_season(viewer)
     else fail calls.invalid("No season is running. Ask the landlord to open one.")

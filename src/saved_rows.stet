@@ -19,6 +19,10 @@ pub spec fn State.goes_by(self, player_id: Text, name: Text) -> Bool {
   name == (@players.row(player_id)?.name else "Someone who left")
 }
 
+pub spec fn State.is_on_board(self, player_id: Text) -> Bool {
+  @players.row(player_id) is some(player) and player.is_regular
+}
+
 pub spec fn is_unsettled(game: Game) -> Bool { game.stage is :challenged | :playing }
 
 pub spec fn State.is_busy(self, player_id: Text) -> Bool {

@@ -2,7 +2,7 @@
 import calls { Edit }
 import server/backend { Now, User }
 import ./handicap { Limits }
-import ./state { as_landlord, Season, SeasonName, State, Viewer }
+import ./state { as_landlord, is_landlord, Season, SeasonName, State, Viewer }
 
 pub data Terms { name: SeasonName, limits: Limits }
 
@@ -24,6 +24,13 @@ export query plan(user: User, db: State) -> Plan {
 }
 
 export mutation open(user: User, now: Now, edit db: State, terms: Terms) {
+  claim succeeds == (is_landlord(user) and not (old db).is_in_season())
+  claim if succeeds {
+    db.is_in_season()
+      and db.saved_season(db.latest_season()) is some(saved)
+      and has_terms(saved, terms)
+  }
+
   viewer = as_landlord(user)
   if db.running_season(viewer) is not none {
     fail calls.invalid("A season is already running. End that one first.")
@@ -34,6 +41,19 @@ export mutation open(user: User, now: Now, edit db: State, terms: Terms) {
 }
 
 export mutation change(user: User, edit db: State, number: Int, typed: Edit<Terms>) -> Terms {
+  // `over` refuses an edit that began from terms which have since changed.
+  claim if (old db).saved_season(number) is some(was)
+      and typed.over(Terms { name: was.name, limits: was.limits }) returns asked {
+    succeeds
+        == (is_landlord(user)
+          and was.ended is none
+          and moves_no_start(old db, number, was, asked.limits))
+      and (fails
+        or (db.saved_season(number) is some(saved)
+          and saved.ended is none
+          and has_terms(saved, asked)))
+  }
+
   viewer = as_landlord(user)
   season = unfinished_season(db, viewer, number)
   terms = typed.over(Terms(season))
@@ -50,6 +70,10 @@ export mutation change(user: User, edit db: State, number: Int, typed: Edit<Term
 }
 
 export mutation end(user: User, now: Now, edit db: State, number: Int) {
+  spec is_running = (old db).saved_season(number) is some(was) and was.ended is none
+  claim succeeds == (is_landlord(user) and is_running and not (old db).has_unsettled_game(number))
+  claim if succeeds { db.saved_season(number)?.ended is not none }
+
   viewer = as_landlord(user)
   season = unfinished_season(db, viewer, number)
   if db.has_open_games(viewer, number) {
@@ -63,4 +87,15 @@ fn unfinished_season(db: State, viewer: Viewer, number: Int) -> Season {
   season = db.season(viewer, number)
   if season.ended is not none { fail calls.invalid("{season.name} has already ended.") }
   season
+}
+
+spec fn has_terms(season: Season, terms: Terms) -> Bool {
+  season.name == terms.name and season.limits == terms.limits
+}
+
+// Whether everyone could keep their start if the season had these limits.
+spec fn moves_no_start(db: State, number: Int, season: Season, limits: Limits) -> Bool {
+  (limits.opening == season.limits.opening or not db.has_begun(number)) and every id: Text {
+    if db.saved_start(number, id) is some(start) { limits.shortest <= start <= limits.longest }
+  }
 }

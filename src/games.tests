@@ -1,15 +1,21 @@
 // What a game comes to when calls are repeated, late or simultaneous, or the server fails.
 import tasks
 import server/scenarios { kill, start }
-import ./helpers { challenged, game_after, id_of, open_season, refusal, regular }
+import ./handicap { Limits }
+import ./helpers {
+  challenged, change_limits, game_after, id_of, open_season, refusal, regular, test_limits,
+}
 import ./main { play }
 import ./moves
 import ./seasons
+import ./standings
 
 with scenarios
 
 const moved_on =
   "The game had moved on before that arrived, so it changed nothing. Check the score."
+
+const is_final = "This game has already been confirmed."
 
 test "a turn sent twice counts once, even when it's that player's turn again" {
   play(() => {
@@ -51,7 +57,8 @@ test "if the thrower and the landlord take back a turn at once, only that one go
     (landlord, ann, bo) = (open_season(), regular("Ann"), regular("Bo"))
     fixture = game_after(ann, bo, [60, 45])
     (callers, call) = ([bo, landlord], Server.moves.take_back(fixture.seen()))
-    _ = simulate(only: [], () => tasks.map_index(2, i => callers[i].post_call(call)))
+    replies = simulate(only: [], () => tasks.map_index(2, i => refusal(callers[i], call)))
+    expect replies.sorted() == ["", moved_on]
     expect fixture.left() == (41, 101)
   })
 }
@@ -61,8 +68,93 @@ test "if the loser and the landlord confirm at once, the starts move once" {
     (landlord, ann, bo) = (open_season(), regular("Ann"), regular("Bo"))
     call = Server.moves.confirm(game_after(ann, bo, [101]).seen())
     callers = [bo, landlord]
-    _ = simulate(only: [], () => tasks.map_index(2, i => callers[i].post_call(call)))
+    replies = simulate(only: [], () => tasks.map_index(2, i => refusal(callers[i], call)))
+    expect replies.sorted() == ["", is_final]
     expect challenged(ann, bo).left() == (131, 86)
+  })
+}
+
+test "if two copies of a turn come at once, one counts" {
+  play(() => {
+    (_, ann, bo) = (open_season(), regular("Ann"), regular("Bo"))
+    fixture = game_after(ann, bo, [])
+    turn = Server.moves.throw(fixture.seen(), 26)
+    replies = simulate(only: [], () => tasks.map_index(2, _ => refusal(ann, turn)))
+    expect replies.sorted() == ["", moved_on] and fixture.left() == (75, 101)
+  })
+}
+
+test "if a win is confirmed and taken back at once, the starts move only if it stands" {
+  play(() => {
+    (landlord, ann, bo) = (open_season(), regular("Ann"), regular("Bo"))
+    fixture = game_after(ann, bo, [101])
+    seen = fixture.seen()
+    (confirming, taking_back) = simulate(
+      only: [],
+      () => tasks.all(
+        () => refusal(bo, Server.moves.confirm(seen)),
+        () => refusal(ann, Server.moves.take_back(seen)),
+      ),
+    )
+
+    phase = fixture.details().summary.phase
+    starts = landlord.send(Server.standings.of_season(1)).players.map(player => player.start)
+    if confirming == "" {
+      expect taking_back == is_final and phase is :confirmed
+      expect fixture.left() == (0, 101) and starts == [131, 86, 101]
+    } else {
+      expect confirming == moved_on and taking_back == "" and phase is :playing
+      expect fixture.left() == (101, 101) and starts == [101, 101, 101]
+    }
+  })
+}
+
+test "if a confirmation and new limits come together, both starts move by the limits that stand" {
+  play(() => {
+    (landlord, ann, bo) = (open_season(), regular("Ann"), regular("Bo"))
+    seen = game_after(ann, bo, [101]).seen()
+    tighter = Limits { ..test_limits, longest: 121, loss_step: 5 }
+    (confirming, changing) = simulate(
+      only: [],
+      () => tasks.all(
+        () => refusal(bo, Server.moves.confirm(seen)),
+        () => change_limits(landlord, tighter),
+      ),
+    )
+
+    expect confirming == ""
+    (limits, starts) =
+      (landlord.send(Server.seasons.plan()).terms.limits, challenged(ann, bo).left())
+    if changing == "" {
+      expect limits == tighter and starts == (121, 96)
+    } else {
+      expect changing.starts_with("Someone's start is already outside those limits.")
+      expect limits == test_limits and starts == (131, 86)
+    }
+  })
+}
+
+test "if a winning turn crosses with an agreement to stop, only one of them counts" {
+  play(() => {
+    (_, ann, bo) = (open_season(), regular("Ann"), regular("Bo"))
+    fixture = game_after(ann, bo, [])
+    seen = fixture.seen()
+    ann.send(Server.moves.ask_to_stop(seen))
+    (throwing, stopping) = simulate(
+      only: [],
+      () => tasks.all(
+        () => refusal(ann, Server.moves.throw(seen, 101)),
+        () => refusal(bo, Server.moves.call_off(seen)),
+      ),
+    )
+
+    phase = fixture.details().summary.phase
+    if throwing == "" {
+      expect stopping == moved_on and phase is :won and fixture.left() == (0, 101)
+    } else {
+      expect throwing == "This game has been called off." and stopping == ""
+      expect phase is :called_off and fixture.left() == (101, 101)
+    }
   })
 }
 

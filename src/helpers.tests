@@ -1,5 +1,5 @@
 // What the scenes share.
-import calls { ExportCall, Seen }
+import calls { Edit, ExportCall, Seen }
 import server/scenarios { TestClient }
 import ../share/darts { Total }
 import ./account { signed_in }
@@ -29,6 +29,13 @@ pub fn open_season(name: Str = "Winter") -> TestClient {
 // Returns what the caller is told, or "" if the call is accepted.
 pub fn refusal(caller: TestClient, call: ExportCall<()>) -> Text {
   caller.send(call) catch error { return error.message }
+  ""
+}
+
+// Edits the limits that `open_season` set. Returns why that's refused, or "" if it isn't.
+pub fn change_limits(landlord: TestClient, limits: Limits) -> Text {
+  typed = Edit.of(Terms { name: "Winter", limits: test_limits }, Terms { name: "Winter", limits })
+  _ = landlord.send(Server.seasons.change(1, typed)) catch error { return error.message }
   ""
 }
 

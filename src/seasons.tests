@@ -1,7 +1,9 @@
 import test_tabs { css }
 import server/scenarios { TestClient }
 import ./account { signed_in }
-import ./helpers { beat, challenged, game_after, open_season, refusal, regular, test_limits }
+import ./helpers {
+  beat, challenged, change_limits, game_after, open_season, refusal, regular, test_limits,
+}
 import ./main { play }
 import ./moves
 import ./people { invited }
@@ -42,13 +44,6 @@ test "a regular can't open, change or end a season" {
     expect ann.send(change) fails e and e.kind is :forbidden
     expect refusal(ann, Server.seasons.end(1)) == "Only the landlord can do that."
   })
-}
-
-// Returns why the landlord is refused, or "" if they aren't.
-fn change_limits(landlord: TestClient, limits: Limits) -> Text {
-  change = Server.seasons.change(1, Edit.of(winter(), winter(limits)))
-  _ = landlord.send(change) catch error { return error.message }
-  ""
 }
 
 test "new limits can't move anyone's start, or leave it outside them" {

@@ -3,7 +3,7 @@
 
 import ../share/darts { Total }
 import ./game { Stage }
-import ./scoring { leg_after }
+import ./scoring { leg_after, Turn }
 
 // Ann, Bo and Cy are regulars.
 fn pub_with_regulars() -> State {
@@ -108,6 +108,8 @@ test "a game begins as one regular's challenge to another, if neither is in a ga
   expect not before.allows("ann", db => db.add_game("new", challenge("ann", "stranger")))
   expect not before.allows("ann", db => db.add_game("new", Game { ..fair, stage: :playing }))
   expect not before.allows("ann", db => db.add_game("new", Game { ..fair, season: 2 }))
+  head_start = Game { ..fair, leg: leg_after(301, 301, [180]) }
+  expect not before.allows("ann", db => db.add_game("new", head_start))
   expect not pub_after([]).allows("cy", db => db.add_game("new", challenge("cy", "bo")))
   expect not pub_after([]).allows("bo", db => db.add_game("new", challenge("bo", "cy")))
 }
@@ -117,6 +119,8 @@ test "a game keeps its players and starts, and once it's over it never changes" 
   expect not before.allows("lou", db => db.games.remove("game"))
   expect not before.allows("lou", db => db.edit_game(game => { game.players.away = "cy" }))
   expect not before.allows("lou", db => db.edit_game(game => { game.leg = leg_after(9, 301, []) }))
+  expect not before.allows("lou", db => db.edit_game(game => { game.leg.first = :away }))
+  expect not before.allows("lou", db => db.edit_game(game => { game.season = 2 }))
   over = pub_after([], :called_off("lou"))
   expect not over.allows("lou", db => db.edit_game(game => { game.revision += 1 }))
 }
@@ -125,6 +129,26 @@ test "players enter their own turns, in order" {
   expect pub_after([60]).allows("bo", db => db.edit_game(game => game.throw(45)))
   expect not pub_after([60]).allows(each("ann", "lou"), db => db.edit_game(game => game.throw(45)))
   expect not pub_after([], :challenged).allows("ann", db => db.edit_game(game => game.throw(45)))
+}
+
+fn State.allows_turn(self, user_id: Str, turn: Turn) -> Bool {
+  @allows(user_id, db => db.edit_game(game => {
+    game.leg.turns.push(turn)
+    game.revision += 1
+  }))
+}
+
+test "nobody throws twice running, or after a win" {
+  expect not pub_after([60]).allows_turn("ann", Turn { side: :home, total: 45, is_bust: false })
+  bos_turn = Turn { side: :away, total: 45, is_bust: false }
+  expect pub_after([180, 0, 120]).allows_turn("bo", bos_turn)
+  expect not pub_after([180, 0, 121]).allows_turn("bo", bos_turn)
+}
+
+test "a turn is bust only if it would go below zero" {
+  total: Total = each(120, 121, 122)
+  expect pub_after([180, 0]).allows_turn("ann", Turn { side: :home, total, is_bust: true })
+    == (total == 122)
 }
 
 test "a turn always makes a new revision, so that a copy of it is out of date" {
@@ -160,6 +184,17 @@ test "only the person challenged accepts" {
   before = pub_after([], :challenged)
   expect before.allows("bo", db => db.edit_game(game => game.move_to(:playing)))
   expect not before.allows(each("ann", "lou"), db => db.edit_game(game => game.move_to(:playing)))
+}
+
+test "an accepted game can't become a challenge again, which one player could withdraw" {
+  expect not pub_after([180])
+    .allows(each("ann", "bo", "lou"), db => db.edit_game(game => game.move_to(:challenged)))
+}
+
+test "nobody confirms or calls off a game in someone else's name" {
+  before = pub_after([180, 0, 121])
+  expect not before.allows("lou", db => db.confirm_anns_win("bo"))
+  expect not before.allows("lou", db => db.edit_game(game => game.move_to(:called_off("bo"))))
 }
 
 test "only the loser or the landlord confirms, once the game is won" {
@@ -232,6 +267,7 @@ test "a start changes only when that player's game is confirmed" {
 
   before.confirm_anns_win("bo")
   expect not before.allows("lou", db => db.move_start("ann", 341))
+  expect not before.allows("lou", db => db.starts.remove((1, "ann")))
 }
 
 test "confirming a game raises the winner's start and lowers the loser's" {
@@ -239,6 +275,18 @@ test "confirming a game raises the winner's start and lowers the loser's" {
   expect not pub_after([180, 0, 121]).allows("bo", db => {
     db.confirm_anns_win("bo")
     db.move_start(player_id, wrong_start)
+  })
+}
+
+test "a confirmed game records the starts that were saved" {
+  next_starts: Pair<Start> = each(Pair { home: 341, away: 281 }, Pair { home: 321, away: 261 })
+  expect not pub_after([180, 0, 121]).allows("bo", db => {
+    db.confirm_anns_win("bo")
+    db.edit_game(game => game.move_to(:confirmed(Confirmation {
+      by: "bo",
+      at: Moment.epoch(),
+      next_starts,
+    })))
   })
 }
 

@@ -9,6 +9,14 @@ import ./true_scores { is_true_summary }
 pub data Regular { key id: Text, name: Text, start: Int?, is_in_game: Bool }
 
 export query regulars(user: User, db: State) -> List<Regular> {
+  claim if succeeds
+      and db.saved_season(db.latest_season()) is some(latest)
+      and latest.ended is none {
+    every shown in result {
+      shown.start == (db.saved_start(db.latest_season(), shown.id) else latest.limits.opening)
+    }
+  }
+
   viewer = as_regular(user)
   season = db.running_season(viewer)
   listed = db.regulars(viewer).map(((id, player)) => Regular {

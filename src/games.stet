@@ -65,6 +65,11 @@ export query details(user: User, db: State, id: Text) -> Details {
       and result.latest == saved.leg.turns.last()
   }
 
+  // The page says "Your throw" and "You won" by this.
+  claim if succeeds and db.saved_game(id) is some(saved) {
+    result.my_side == saved.side_of(user.id)
+  }
+
   // The screen offers just the moves that would be accepted, if they were sent with its stamp.
   claim if succeeds {
     result.stamp.id == id and every action: Action {

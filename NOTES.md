@@ -4,6 +4,7 @@
 The brief leaves these open. Each says what the app does for now.
 
 - **What if the landlord's new limits would leave someone's start outside them?** Moving that start would change it with no game confirmed, so those limits are refused.
+- **What if the landlord changes the limits just as the loser confirms?** The confirmation is accepted and the new limits apply, so the starts can differ from those that the loser was looking at.
 - **Who is champion if several people have the longest start?** They share the title. That's likely if the longest start allowed is easy to reach.
 - **Can a landlord confirm their own win?** Yes, since the brief lets the landlord confirm any game. The game shows who confirmed it.
 - **Once a turn is taken back, can the one before it be?** Yes, since that's now the latest.
@@ -29,6 +30,7 @@ The brief leaves these open. Each says what the app does for now.
 - Only the latest turn can be taken back, by whoever threw it or the landlord.
 - Only the loser or the landlord can confirm a game, and only once it's won.
 - Nobody escapes a loss by calling a game off. Once it's accepted, that takes both players or the landlord.
+- A request to call a game off lapses at the next turn or take-back.
 - A game that's confirmed or called off never changes.
 
 ### Starts and seasons
@@ -47,6 +49,7 @@ The brief leaves these open. Each says what the app does for now.
 - A season can't end while a game is open.
 - A start can be from 1 to 9,999, and a step from 1 to 999.
 - An average counts a bust as a turn that scored nothing, and only confirmed games count.
-- A request to call a game off lapses at the next turn or take-back.
+- Either player or the landlord can call off a challenge that hasn't been accepted.
+- A landlord never asks to stop, and a player can't while a request stands.
 - Someone who is barred keeps their games and their place. Any game that they're in stays open for the landlord to settle.
 - The challenger says who throws first. In a rematch, the loser does.

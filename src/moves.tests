@@ -82,6 +82,23 @@ test "only the latest turn is taken back, by its thrower or the landlord" {
   })
 }
 
+test "taking back a turn doesn't reopen the one before it" {
+  play(() => {
+    (landlord, ann, bo) = (open_season(), regular("Ann"), regular("Bo"))
+    fixture = game_after(ann, bo, [60, 45])
+    bo.send(Server.moves.take_back(fixture.seen()))
+    stands = "The latest turn has already been taken back, and those before it stand."
+    expect refusal(ann, Server.moves.take_back(fixture.seen())) == stands
+
+    // Bo can still correct his own turn again, and that doesn't reopen Ann's either.
+    bo.send(Server.moves.throw(fixture.seen(), 54))
+    bo.send(Server.moves.take_back(fixture.seen()))
+    ann.send(Server.moves.ask_to_stop(fixture.seen()))
+    expect refusal(landlord, Server.moves.take_back(fixture.seen())) == stands
+    expect fixture.left() == (41, 101)
+  })
+}
+
 test "the winner can't confirm a game, but the landlord can, and then it's final" {
   play(() => {
     (landlord, ann, bo) = (open_season(), regular("Ann"), regular("Bo"))

@@ -67,6 +67,36 @@ fn takes_back_latest(was: Game, now: Game, tx: Tx) -> Bool {
     and (is_by(was, latest.side, tx) or is_by_landlord(tx))
 }
 
+fn keeps_final_turns(was: Game, now: Game) -> Bool {
+  count = final_turn_count(was)
+  final_turn_count(now) >= count and now.leg.turns[..count] == was.leg.turns[..count]
+}
+
+// After a take-back, even the last turn has been followed, by the one that has gone.
+fn final_turn_count(game: Game) -> Int {
+  match game.stage {
+    :challenged => 0
+    :playing if game.taken_back is none => max(game.leg.turns.size - 1, 0)
+    else => game.leg.turns.size
+  }
+}
+
+// A rule sees one change, so this proves that no run of them can reach past the latest turn.
+// `history` is a game that's being played, and then that game after each change.
+pub proof fn only_the_latest_turn_can_ever_go(history: [Game]) {
+  require history.size > 0 and history[0].stage is :playing
+  require every i in 1..history.size { keeps_final_turns(history[i - 1], history[i]) }
+
+  spec thrown = history[0].leg.turns
+  spec last = history[history.size - 1]
+  claim final_turn_count(last) >= thrown.size - 1
+  claim every i in 0..thrown.size - 1 { last.leg.turns.get(i) == thrown[i] }
+
+  if history.size > 1 {
+    only_the_latest_turn_can_ever_go(history[..history.size - 1])
+  }
+}
+
 fn stage_is_fair(was: Game, now: Game, tx: Tx) -> Bool {
   if now.wants_to_stop is some(side) and was.wants_to_stop != side and not is_by(was, side, tx) {
     return false

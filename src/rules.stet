@@ -47,6 +47,12 @@ pub State is saved_state.Stored {
     )
     proved require kept_turns
 
+    kept_final = tx.keeps_rule(
+      "once a turn has been followed by another, it's final",
+      all_edited_games(before, after, (was, now) => keeps_final_turns(was, now)),
+    )
+    proved require kept_final
+
     kept_revisions = tx.keeps_rule(
       "a game never goes back to an earlier revision, so a call that's out of date stays so",
       after.games.all_changes(before.games, (_, was, now) => never_goes_back(was, now)),

@@ -180,6 +180,17 @@ test "only the latest turn is taken back, by its thrower or the landlord" {
   }))
 }
 
+test "once a turn has been followed by another, it's final" {
+  var before = pub_after([60, 45])
+  before.edit_game(game => game.take_back())
+  expect before.allows("bo", db => db.edit_game(game => game.throw(54)))
+  expect before.allows("lou", db => db.edit_game(game => game.move_to(:called_off("lou"))))
+  expect not before.allows(each("ann", "lou"), db => db.edit_game(game => game.take_back()))
+
+  // Forgetting the take-back would make Ann's 60 look like the latest turn.
+  expect not before.allows("lou", db => db.edit_game(game => { game.taken_back = none }))
+}
+
 test "only the person challenged accepts" {
   before = pub_after([], :challenged)
   expect before.allows("bo", db => db.edit_game(game => game.move_to(:playing)))

@@ -7,7 +7,7 @@ The brief leaves these open. Each says what the app does for now.
 - **What if the landlord changes the limits just as the loser confirms?** The confirmation is accepted and the new limits apply, so the starts can differ from those that the loser was looking at.
 - **Who is champion if several people have the longest start?** They share the title. That's likely if the longest start allowed is easy to reach.
 - **Can a landlord confirm their own win?** Yes, since the brief lets the landlord confirm any game. The game shows who confirmed it.
-- **Once a turn is taken back, can the one before it be?** Yes, since that's now the latest.
+- **Once a turn is taken back, can the one before it be?** No, or a whole game could be rewritten. So a slip that's noticed after the opponent has thrown stands, unless the game is called off. The alternative is to let the landlord go further back.
 - **Must a game end on a double?** No. The brief asks only for exactly zero, so a player may also be left on 1.
 
 ## Rules that must always hold
@@ -27,7 +27,7 @@ The brief leaves these open. Each says what the app does for now.
 - Nobody goes below zero. A turn that would scores nothing, and play passes on.
 - The first player on exactly zero has won, and nobody throws after that.
 - A turn that's sent twice counts once.
-- Only the latest turn can be taken back, by whoever threw it or the landlord.
+- Only the latest turn can be taken back, by whoever threw it or the landlord. Once a turn has been followed by another, it's final.
 - Only the loser or the landlord can confirm a game, and only once it's won.
 - Nobody escapes a loss by calling a game off. Once it's accepted, that takes both players or the landlord.
 - A request to call a game off lapses at the next turn or take-back.

@@ -57,6 +57,7 @@ test "a player takes back their turn, and their opponent is told" {
     bos.click("Take back my 45")
     expect becomes_true(1s, () => anns.is_visible("Bo's 45 was taken back."))
     expect anns.texts(css(".left")) == ["41", "101"] and bos.is_visible("Your throw")
+    expect buttons(anns) == ["Ask to stop"]
   })
 }
 

@@ -76,9 +76,12 @@ test "only the latest turn is taken back, by its thrower or the landlord" {
     expect refusal(ann, Server.moves.take_back(fixture.seen())).starts_with("Only the latest turn")
     bo.send(Server.moves.take_back(fixture.seen()))
     expect fixture.left() == (41, 101)
-    landlord.send(Server.moves.take_back(fixture.seen()))
-    expect fixture.left() == (101, 101)
-    expect refusal(ann, Server.moves.take_back(fixture.seen())) == "There's no turn to take back."
+
+    second = game_after(regular("Cy"), regular("Di"), [60])
+    landlord.send(Server.moves.take_back(second.seen()))
+    expect second.left() == (101, 101)
+    expect refusal(second.home, Server.moves.take_back(second.seen()))
+      == "There's no turn to take back."
   })
 }
 

@@ -24,6 +24,7 @@ pub fn refusal(game: Game, asker: Asker, action: Action) -> Str? {
   claim if action is :take_back {
     (result is none)
       == (is_playing
+        and game.taken_back is none
         and game.leg.turns.last() is some(latest)
         and (asker.side == latest.side or asker.is_landlord))
   }
@@ -85,6 +86,10 @@ fn throw_refusal(game: Game, asker: Asker) -> Str? {
 
 fn take_back_refusal(game: Game, asker: Asker) -> Str? {
   latest = game.leg.turns.last() else return "There's no turn to take back."
+  if game.taken_back is not none {
+    return "The latest turn has already been taken back, and those before it stand."
+  }
+
   if asker.side == latest.side or asker.is_landlord { return none }
   "Only the latest turn can be taken back, and that isn't yours."
 }

@@ -102,6 +102,27 @@ test "no two people have the same name, whether they join with it or change to i
   })
 }
 
+test "a name can't pass for another, be blank or reverse the figures after it" with scenarios {
+  play(() => {
+    landlord = signed_in("landlord")
+    landlord.send(Server.people.invite("Big Bo", "bo@example.com", :regular))
+    (name, reason) = each(
+      ("Big  Bo", "already goes by that name"),
+      ("Big Bo\u{200b}", "already goes by that name"),
+      ("\u{200b}", "hidden characters"),
+      ("Ann\u{202e}", "hidden characters"),
+    )
+    expect joined("ann").post_call(Server.account.rename(Edit.of("ann", name))).contains(reason)
+    expect landlord.post_call(Server.people.invite(name, "cy@example.com", :regular))
+      .contains(reason)
+
+    since = checkpoint()
+    _ = post_join("di", none)
+    joining = Server.account.join(name, "di@example.com", "a-password", mailed_code("di", since))
+    expect anonymous().post_call(joining).contains(reason)
+  })
+}
+
 test "signing out clears every tab" with scenarios, test_tabs {
   play(() => {
     (_, tab) = (invited("ann"), open_tab("/"))

@@ -35,6 +35,71 @@ test "only the landlord lets people in, or changes someone else's name" {
   expect not before.allows(each("di", "ann"), db => db.players.put("di", let_in))
 }
 
+// ## Names
+
+fn chars_with(property: Str) -> List<Char> {
+  ranges = unicode.property_ranges(property) else panic("not a Unicode property")
+  var found = List<Char>()
+  for range in ranges.chunks(2) {
+    for code in range[0]..=range[1] { found.push(Char(u32(code))) }
+  }
+
+  found
+}
+
+const spaces = chars_with("White_Space")
+
+// Most of the invisible code points are unassigned, and would crowd out those in use.
+const unseen = chars_with("Default_Ignorable_Code_Point")
+  .filter(char => unicode.category(char) is not :unassigned)
+
+// A reader can tell all of these apart. The last two need their invisible joiners.
+const distinct_names: List<Text> = [
+  "Big Bo",
+  "BigBo",
+  "Big Bo 2",
+  "Zoë B",
+  "Zoe B",
+  "李 明",
+  "🎯",
+  "Bo 👩\u{200d}🚒",
+  "علی\u{200c}رضا",
+]
+
+// Ways to type a name differently that leave it the same name to a reader.
+type Disguise = capitals | split_accents | space(choice: u8) | invisible(choice: u16, at: u8)
+type Disguises = List<Disguise> where it.size <= 6  // More would seldom fit in a name.
+
+fn Disguise.apply(self, name: Str) -> Text {
+  match self {
+    :capitals => unicode.upper(name)
+    :split_accents => unicode.nfd(name)
+    :space(choice) => name.replace(" ", " {spaces[Int(choice) % spaces.size]}")
+    :invisible(choice, at) => {
+      head = name.first_bytes(Int(at) % (name.size + 1))
+      "{head}{unseen[Int(choice) % unseen.size]}{name[head.size..]}"
+    }
+  }
+}
+
+test "a name is free just if a reader could tell it from the rest" (disguises: Disguises) {
+  var db = State {}
+  for name in distinct_names { db.set_name(name, name) }
+  for name in distinct_names + [" "] {
+    var typed = name
+    for disguise in disguises { typed = disguise.apply(typed) }
+    disguised = UserName.of(typed) else continue
+    expect db.set_name("impostor", disguised) fails _
+  }
+}
+
+test "no name has a character that controls how the text around it is drawn" {
+  var db = State {}
+  for control in chars_with("Bidi_Control") + chars_with("Cc") {
+    expect db.set_name("ann", "Ann{control}") fails _
+  }
+}
+
 // ## Seasons
 
 fn winter() -> Season {

@@ -18,7 +18,7 @@ The brief leaves these open. Each says what the app does for now.
 - A **regular** sees every player's name, game and start, and plays their own games.
 - A **landlord** is a regular who also runs the seasons, lets people in, and can confirm, call off or take back the latest turn of any game.
 - Only a landlord sees email addresses.
-- No two people have the same name.
+- Nobody takes a name that differs from another only in capitals, spacing or invisible characters.
 
 ### Games
 - A game begins from each player's current start, and only once the person challenged has accepted.
@@ -43,6 +43,7 @@ The brief leaves these open. Each says what the app does for now.
 
 ## Other rules
 - A turn's total has to be one that three darts can score, so 179 is refused.
+- A player's name has to have something visible in it, and no character that controls how text is drawn.
 - Everyone begins each season on its opening start. That can be corrected until the season's first challenge.
 - Only someone who has played a confirmed game in a season can lead it or win it.
 - A game moves starts by the limits that apply when it's confirmed.

@@ -4,6 +4,7 @@ import error
 import server/backend { Password, Session, User }
 import ../share/joining { anyone_may_join }
 import ./account_mail
+import ./names
 import ./roles { Role }
 import ./state { database, State }
 
@@ -42,6 +43,7 @@ export mutation join(
 
   if not anyone_may_join { fail calls.forbidden("You need an invitation to join.") }
   account_mail.check_can_send()
+  names.check_readable(name)
   backend.sign_up_with_code(edit session, email, password, code, database, (draft, user) => {
     draft.state.set_name(user.id, name) catch _ { fail error.bad_request(state.name_is_taken) }
   })

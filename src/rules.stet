@@ -17,6 +17,12 @@ pub State is saved_state.Stored {
     )
     proved require kept_players
 
+    kept_names = tx.keeps_rule(
+      "nobody takes a name that reads the same as someone else's",
+      new_names_are_free(before, after),
+    )
+    proved require kept_names
+
     kept_landlord = tx.keeps_rule(
       "only the landlord opens, changes or ends a season",
       after.seasons.all_changes(before.seasons, (_, _, _) => is_by_landlord(tx)),
@@ -114,6 +120,16 @@ fn changes_only_own_name(before: State, after: State, tx: Tx) -> Bool {
   after.players.all_changes(before.players, (id, was, now) => {
     id == tx.user_id and now?.is_regular == (was?.is_regular else false)
   })
+}
+
+fn new_names_are_free(before: State, after: State) -> Bool {
+  after.players.all_new_values(
+    before.players,
+    player => player.name,
+    name => {
+      after.players.count_by(it => it.name, names.key_of(name)) <= 1
+    },
+  )
 }
 
 fn seasons_run_in_turn(before: State, after: State) -> Bool {

@@ -11,6 +11,7 @@ import server/store
 import ../share/sides { Pair, Side }
 import ./game { Confirmation, Game, Stamp }
 import ./handicap { Limits }
+import ./names
 import ./referee { Action, Asker }
 import ./roles { Role }
 import ./scoring { Start }
@@ -28,7 +29,8 @@ data PlayerIndexes { name: store.Index<Text> }
 
 PlayerIndexes is store.Indexes<Text, Player> {
   fn add_keys(edit self, _id: Text, player: Player) {
-    @name.add_unique(unicode.name_key(player.name))
+    // A rule keeps names apart. With `add_unique`, two that are already saved would stop a start.
+    @name.add(names.key_of(player.name))
   }
 }
 
@@ -90,9 +92,8 @@ pub const store_options: saved_state.Options = saved_state.Options {
 pub const name_is_taken: error.Sentence = "Someone here already goes by that name. Try a nickname."
 
 pub fn State.set_name(edit self, id: Str, name: UserName) {
-  if @players.find(it => it.name, unicode.name_key(name)) is some((holder, _)) and holder != id {
-    fail calls.invalid("{name_is_taken}", field: "name")
-  }
+  names.check_readable(name)
+  if @is_taken(name, id) { fail calls.invalid("{name_is_taken}", field: "name") }
 
   @players.put(id, Player { name, is_regular: @players.get(id)?.is_regular else false })
 }
@@ -100,12 +101,19 @@ pub fn State.set_name(edit self, id: Str, name: UserName) {
 // An earlier landlord may still go by the plain title, so this numbers it until it's free.
 pub fn State.add_landlord(edit self, id: Str) {
   var name: UserName = "Landlord", number = 1
-  while @players.find(it => it.name, unicode.name_key(name)) is not none {
+  while @is_taken(name, id) {
     number += 1
     name = "Landlord {number}"
   }
 
   @players.put(id, Player { name, is_regular: true })
+}
+
+// Whether anyone but this player goes by the name.
+fn State.is_taken(self, name: Str, id: Str) -> Bool {
+  key = names.key_of(name)
+  is_own = @players.get(id) is some(player) and names.key_of(player.name) == key
+  @players.count_by(it => it.name, key) > if is_own { 1 } else { 0 }
 }
 
 pub fn State.set_regular(edit self, id: Str, is_regular: Bool) {

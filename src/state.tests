@@ -37,6 +37,18 @@ test "only the landlord lets people in, or changes someone else's name" {
 
 // ## Names
 
+test "nobody takes a name that reads the same as someone else's" {
+  var before = pub_with_regulars()
+  double = Player { name: "ann\u{200b}", is_regular: true }
+  expect not before.allows("lou", db => db.players.put(each("bo", "di"), double))
+  expect before.allows("ann", db => db.set_name("ann", "ANN"))
+
+  // If two such names are already saved, either person can still be barred or choose another.
+  before.players.put("bo", double)
+  expect before.allows("lou", db => db.set_regular("bo", false))
+  expect before.allows("bo", db => db.set_name("bo", "Bo"))
+}
+
 fn chars_with(property: Str) -> List<Char> {
   ranges = unicode.property_ranges(property) else panic("not a Unicode property")
   var found = List<Char>()
@@ -47,7 +59,7 @@ fn chars_with(property: Str) -> List<Char> {
   found
 }
 
-const spaces = chars_with("White_Space")
+const spaces = chars_with("White_Space") + ['\u{2800}']
 
 // Most of the invisible code points are unassigned, and would crowd out those in use.
 const unseen = chars_with("Default_Ignorable_Code_Point")

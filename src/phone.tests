@@ -3,8 +3,9 @@ import calls { Edit }
 import test_tabs { BrowserTab, css }
 import server/scenarios { TestClient }
 import ./account { UserName }
-import ./helpers { beat, game_after, open_season, regular }
+import ./helpers { beat, challenged, game_after, open_season, regular }
 import ./main { play }
+import ./moves
 
 with scenarios, test_tabs
 
@@ -29,5 +30,30 @@ test "a long name leaves room for the league table's figures, which scroll behin
     beat(regular_called("ann", "Annabel Cholmondeley Warburton"), regular("Bo"))
     names = on_phone(landlord, "/seasons/1").bounding_box(css("thead th:first-child"))
     expect names.width <= F64(phone_width) * 0.4
+  })
+}
+
+test "every screen fits a phone, with the widest names that are allowed" {
+  set_time_limit(5m)
+  play(() => {
+    landlord = open_season("W".repeat(40))
+    players = ["a", "b", "c", "d"].map(letter => regular_called(letter, "W".repeat(29) + letter))
+    finished = game_after(players[0], players[1], [101])
+    players[1].send(Server.moves.confirm(finished.seen()))
+    won = game_after(players[0], players[1], [131])
+    players[1].send(Server.moves.ask_to_stop(won.seen()))
+    games = [finished, won, challenged(players[2], players[3])].map(game => "/games/{game.id}")
+
+    tab = on_phone(landlord, "/")
+    others: List<Text> = [
+      "/", "/seasons", "/seasons/1", "/seasons/1?show=results", "/landlord", "/people", "/account",
+    ]
+    var too_wide = List<Text>()
+    for address in games + others {
+      tab.visit(address)
+      if tab.overflows_horizontally(css("html")) { too_wide.push(address) }
+    }
+
+    expect too_wide == []
   })
 }

@@ -29,6 +29,7 @@ h1, h2 { overflow-wrap: anywhere }
 .me { margin-inline-start: auto; color: inherit; text-decoration: none }
 .list > li { align-items: center; column-gap: 0.75rem }
 .columns { align-items: start }
+button.with-name { max-width: 100%; white-space: normal; overflow-wrap: anywhere }
 
 .chalkboard {
   color: var(--chalk);

@@ -90,7 +90,7 @@ view WhatNext(game: Details, own_game_id: Text?) {
 view TakeBackButton(game: Details) {
   if game.my_actions.has(:take_back) and game.latest is some(turn) {
     whose = if game.my_side == turn.side { "my" } else { "{name_of(game, turn.side)}'s" }
-    <button on.click={await Server.moves.take_back(seen(game))}>
+    <button class="with-name" on.click={await Server.moves.take_back(seen(game))}>
       <Icon name={icons.undo_2}/>
       "Take back {whose} {turn.total}"
     </button>

@@ -8,6 +8,6 @@
 /* A phone has to show the scores and the whole keypad at once. */
 @media (width < 48rem) {
   main { padding-top: 0.75rem }
-  hgroup { position: absolute; clip-path: inset(50%) }
+  hgroup { position: absolute; width: 1px; height: 1px; overflow: hidden; clip-path: inset(50%) }
   .oche { margin-top: 0 }
 }

@@ -19,7 +19,7 @@ polyline.dashed { stroke-dasharray: 6 4 }
 .faint { opacity: 0.12 }
 
 .legend { --gap: 0.15rem }
-.legend button::before { content: ""; width: 1rem; border-top: 3px solid var(--series) }
+.legend button::before { content: ""; flex: none; width: 1rem; border-top: 3px solid var(--series) }
 .legend .dashed::before { border-top-style: dotted }
 
 /* The palette's own series are mostly greens and blues, which are hard to tell apart as thin lines. */

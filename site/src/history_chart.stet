@@ -42,7 +42,7 @@ pub view HistoryChart(standings: Standings) {
       for i, player in @players {
         is_picked = @picked == player.player_id
         <button
-          class="ghost small series-{i % 8 + 1}"
+          class="ghost small with-name series-{i % 8 + 1}"
           class.dashed={i / 8 % 2 == 1}
           aria-pressed={is_picked}
           on.click={@picked = if is_picked { none } else { player.player_id }}

@@ -54,6 +54,7 @@ pub view LeagueTable(players: List<Standing>) {
   <data_table.Table table={@league} label="League table" cards={false} class="pin-first">
     view cell(row, field) {
       match (field, row.average) {
+        ("name", _) => <span class="player">{row.name}</span>
         ("start", _) => <b>{row.start}</b>
         ("average", some(average)) => "{average.to_fixed(1)}"
         else => "{@league.cell_text(row, field)}"

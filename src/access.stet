@@ -45,6 +45,13 @@ pub fn State.is_regular(self, _viewer: Viewer, id: Str) -> Bool {
 }
 
 pub fn State.regulars(self, _viewer: Viewer) -> List<(Text, Player)> {
+  claim every (id, player) in result { @is_on_board(id) and @goes_by(id, player.name) }
+  claim every id: Text {
+    if @is_on_board(id) {
+      any row in result { row.0 == id }
+    }
+  }
+
   @players.all().to_list().filter(((_, player)) => player.is_regular)
 }
 

@@ -17,6 +17,21 @@ export query regulars(user: User, db: State) -> List<Regular> {
     }
   }
 
+  // A challenge goes to the id that's beside the name which was picked.
+  claim if succeeds {
+    every shown in result {
+      db.is_on_board(shown.id) and db.goes_by(shown.id, shown.name)
+    }
+  }
+
+  claim if succeeds {
+    every id: Text {
+      if db.is_on_board(id) {
+        any shown in result { shown.id == id }
+      }
+    }
+  }
+
   viewer = as_regular(user)
   season = db.running_season(viewer)
   listed = db.regulars(viewer).map(((id, player)) => Regular {

@@ -6,7 +6,9 @@ import ./game { Game, Stamp }
 import ./referee { Action }
 import ./scoring { Leg, Turn }
 import ./state { as_regular, is_let_in, may, State, Viewer }
-import ./true_scores { counts_down, is_true_chalk, is_true_summary, points, turns_of }
+import ./true_scores {
+  counts_down, is_true_chalk, is_true_closer, is_true_summary, points, turns_of,
+}
 
 pub type Phase = challenged | playing | won | confirmed | called_off
 
@@ -68,6 +70,13 @@ export query details(user: User, db: State, id: Text) -> Details {
   // The page says "Your throw" and "You won" by this.
   claim if succeeds and db.saved_game(id) is some(saved) {
     result.my_side == saved.side_of(user.id)
+  }
+
+  // This is how a player finds out what their opponent or the landlord has done.
+  claim if succeeds and db.saved_game(id) is some(saved) {
+    result.taken_back == saved.taken_back
+      and result.wants_to_stop == saved.wants_to_stop
+      and is_true_closer(result.closed_by, db, saved)
   }
 
   // The screen offers just the moves that would be accepted, if they were sent with its stamp.

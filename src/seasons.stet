@@ -54,6 +54,11 @@ export mutation change(user: User, edit db: State, number: Int, typed: Edit<Term
           and has_terms(saved, asked)))
   }
 
+  claim if succeeds {
+    (old db).saved_season(number) is some(was)
+      and typed.over(Terms { name: was.name, limits: was.limits }) returns _
+  }
+
   viewer = as_landlord(user)
   season = unfinished_season(db, viewer, number)
   terms = typed.over(Terms(season))
@@ -72,7 +77,12 @@ export mutation change(user: User, edit db: State, number: Int, typed: Edit<Term
 export mutation end(user: User, now: Now, edit db: State, number: Int) {
   spec is_running = (old db).saved_season(number) is some(was) and was.ended is none
   claim succeeds == (is_landlord(user) and is_running and not (old db).has_unsettled_game(number))
-  claim if succeeds { db.saved_season(number)?.ended is not none }
+  claim if succeeds {
+    (old db).saved_season(number) is some(was)
+      and db.saved_season(number) is some(saved)
+      and saved.ended is not none
+      and has_terms(saved, Terms { name: was.name, limits: was.limits })
+  }
 
   viewer = as_landlord(user)
   season = unfinished_season(db, viewer, number)

@@ -35,6 +35,16 @@ test "a screen that still shows last season can't change or end either one" {
   })
 }
 
+test "an edit from a screen that still shows the old limits doesn't undo the new ones" {
+  play(() => {
+    (first, (second, _)) = (open_season(), invited("ann", :landlord))
+    newer = Limits { ..test_limits, longest: 201 }
+    expect change_limits(first, newer) == ""
+    expect change_limits(second, Limits { ..test_limits, longest: 171 }) != ""
+    expect first.send(Server.seasons.plan()).terms.limits == newer
+  })
+}
+
 test "a regular can't open, change or end a season" {
   play(() => {
     (ann, _) = invited("ann")

@@ -59,6 +59,14 @@ pub spec fn is_true_summary(summary: Summary, db: State, game: Game) -> Bool {
     }
 }
 
+pub spec fn is_true_closer(shown: Text?, db: State, game: Game) -> Bool {
+  match game.stage {
+    :confirmed(confirmation) => shown is some(name) and db.goes_by(confirmation.by, name)
+    :called_off(by) => shown is some(name) and db.goes_by(by, name)
+    :challenged | :playing => shown is none
+  }
+}
+
 // There's a line for each of this side's turns, in order, with what they had left after it.
 pub spec fn is_true_chalk(lines: [ChalkLine], leg: Leg, side: Side) -> Bool {
   counts_down(lines, leg.starts.get(side), turns_of(leg.turns, side))

@@ -51,6 +51,7 @@ pub spec fn is_longest_first(rows: [Standing]) -> Bool {
 // Everyone who has played is listed, and nobody twice.
 pub spec fn are_true_standings(shown: Standings, db: State, viewer: Viewer, number: Int) -> Bool {
   is_true_heading(shown.season, db, number)
+    and db.saved_season(number)?.limits == shown.limits
     and every row in shown.players { is_true_row(row, db, viewer, number) }
     and is_longest_first(shown.players)
     and shown.players.all_distinct(row => row.player_id)

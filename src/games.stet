@@ -106,12 +106,12 @@ export query details(user: User, db: State, id: Text) -> Details {
 export query results(user: User, db: State, season: Int) -> List<GameResult> {
   viewer = as_regular(user)
   db.confirmed_games(viewer, season)
-    .filter_map(((id, game)) => result_of(db, viewer, id, game))
+    .map(((id, game)) => result_of(db, viewer, id, game))
     .reversed()
 }
 
-fn result_of(db: State, viewer: Viewer, id: Str, game: Game) -> GameResult? {
-  side = try game.leg.winner()
+fn result_of(db: State, viewer: Viewer, id: Str, game: Game) -> GameResult {
+  side = game.leg.winner() else panic("only a won game is confirmed")
   GameResult {
     id,
     began: game.began,

@@ -139,15 +139,15 @@ fn count_games(edit players: Map<Text, Standing>, games: [(Text, Game)]) {
 
   for i, (_, game) in games {
     for side in Side.all {
-      if edit players.get(game.players.get(side)) is some(player) {
-        player.count_game(i + 1, game, side)
-      }
+      edit player = players.get(game.players.get(side))
+        else panic("confirming a game saves both players' starts")
+      player.count_game(i + 1, game, side)
     }
   }
 }
 
 fn Standing.count_game(edit self, number: Int, game: Game, side: Side) {
-  :confirmed(confirmation) = game.stage else return
+  :confirmed(confirmation) = game.stage else panic("only confirmed games are counted")
   next_start = confirmation.next_starts.get(side)
   @outcomes.push(Outcome { number, has_won: game.leg.winner() == side, next_start })
   for turn in game.leg.turns {

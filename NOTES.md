@@ -3,12 +3,14 @@
 ## Open questions
 The brief leaves these open. Each says what the app does for now.
 
+- **Does a landlord keep their powers in their own game?** Yes. They can confirm their own win, after changing the steps if they like. They can also escape a loss, by taking back the winning turn or calling the game off. The game shows who confirmed it or called it off, but keeps no lasting record of a take-back. The alternative is to treat them as an ordinary player, and then only a second landlord could settle their game if the opponent walked out.
 - **What if the landlord's new limits would leave someone's start outside them?** Moving that start would change it with no game confirmed, so those limits are refused.
-- **What if the landlord changes the limits just as the loser confirms?** The confirmation is accepted and the new limits apply, so the starts can differ from those that the loser was looking at.
+- **What if the landlord changes the limits just as the loser confirms?** The confirmation is accepted and the new limits apply, so the starts can differ from those that the loser was looking at. The alternative is to refuse it, so that they see the new starts and press again.
 - **Who is champion if several people have the longest start?** They share the title. That's likely if the longest start allowed is easy to reach.
-- **Can a landlord confirm their own win?** Yes, since the brief lets the landlord confirm any game. The game shows who confirmed it.
 - **Once a turn is taken back, can the one before it be?** No, or a whole game could be rewritten. So a slip that's noticed after the opponent has thrown stands, unless the game is called off. The alternative is to let the landlord go further back.
 - **Must a game end on a double?** No. The brief asks only for exactly zero, so a player may also be left on 1.
+- **Should the landlord be able to change someone's name?** They can't. A stranger who joins holds their name for good, even once barred, and can find out which names are taken. A look-alike letter, such as a Cyrillic A, still makes a different name.
+- **Should there be a limit on turns or challenges?** There's none, so a regular with a script can slow the board and fill the server until they're barred.
 
 ## Rules that must always hold
 
@@ -29,7 +31,7 @@ The brief leaves these open. Each says what the app does for now.
 - A turn that's sent twice counts once.
 - Only the latest turn can be taken back, by whoever threw it or the landlord. Once a turn has been followed by another, it's final.
 - Only the loser or the landlord can confirm a game, and only once it's won.
-- Nobody escapes a loss by calling a game off. Once it's accepted, that takes both players or the landlord.
+- Once a game is accepted, calling it off takes both players or a landlord, even one who is playing in it.
 - A request to call a game off lapses at the next turn or take-back.
 - A game that's confirmed or called off never changes.
 
@@ -50,6 +52,7 @@ The brief leaves these open. Each says what the app does for now.
 - A season can't end while a game is open.
 - A start can be from 1 to 9,999, and a step from 1 to 999.
 - An average counts a bust as a turn that scored nothing, and only confirmed games count.
+- The results and the history chart put games in the order of their challenges, however late they're confirmed.
 - Either player or the landlord can call off a challenge that hasn't been accepted.
 - A landlord never asks to stop, and a player can't while a request stands.
 - Someone who is barred keeps their games and their place. Any game that they're in stays open for the landlord to settle.

@@ -105,9 +105,7 @@ export query details(user: User, db: State, id: Text) -> Details {
 // The newest comes first.
 export query results(user: User, db: State, season: Int) -> List<GameResult> {
   viewer = as_regular(user)
-  db.confirmed_games(viewer, season)
-    .map(((id, game)) => result_of(db, viewer, id, game))
-    .reversed()
+  db.confirmed_games(viewer, season).map(((id, game)) => result_of(db, viewer, id, game)).reversed()
 }
 
 fn result_of(db: State, viewer: Viewer, id: Str, game: Game) -> GameResult {

@@ -4,13 +4,7 @@
 The brief leaves these open. Each says what the app does for now.
 
 - **Does a landlord keep their powers in their own game?** Yes. They can confirm their own win, after changing the steps if they like. They can also escape a loss, by taking back the winning turn or calling the game off. The game shows who confirmed it or called it off, but keeps no lasting record of a take-back. The alternative is to treat them as an ordinary player, and then only a second landlord could settle their game if the opponent walked out.
-- **What if the landlord's new limits would leave someone's start outside them?** Moving that start would change it with no game confirmed, so those limits are refused.
-- **What if the landlord changes the limits just as the loser confirms?** The confirmation is accepted and the new limits apply, so the starts can differ from those that the loser was looking at. The alternative is to refuse it, so that they see the new starts and press again.
-- **Who is champion if several people have the longest start?** They share the title. That's likely if the longest start allowed is easy to reach.
-- **Once a turn is taken back, can the one before it be?** No, or a whole game could be rewritten. So a slip that's noticed after the opponent has thrown stands, unless the game is called off. The alternative is to let the landlord go further back.
-- **Must a game end on a double?** No. The brief asks only for exactly zero, so a player may also be left on 1.
 - **Should the landlord be able to change someone's name?** They can't. A stranger who joins holds their name for good, even once barred, and can find out which names are taken. A look-alike letter, such as a Cyrillic A, still makes a different name.
-- **Should there be a limit on turns or challenges?** There's none, so a regular with a script can slow the board and fill the server until they're barred.
 
 ## Rules that must always hold
 
@@ -29,7 +23,7 @@ The brief leaves these open. Each says what the app does for now.
 - Nobody goes below zero. A turn that would scores nothing, and play passes on.
 - The first player on exactly zero has won, and nobody throws after that.
 - A turn that's sent twice counts once.
-- Only the latest turn can be taken back, by whoever threw it or the landlord. Once a turn has been followed by another, it's final.
+- Only the latest turn can be taken back, by whoever threw it or the landlord. Once a turn has been followed by another, it's final, for a landlord too.
 - Only the loser or the landlord can confirm a game, and only once it's won.
 - Once a game is accepted, calling it off takes both players or a landlord, even one who is playing in it.
 - A request to call a game off lapses at the next turn or take-back.
@@ -38,17 +32,20 @@ The brief leaves these open. Each says what the app does for now.
 ### Starts and seasons
 - A start changes only when that player's game is confirmed, and once for each game.
 - A win raises a start by the landlord's step, and a loss lowers it, as far as the limits allow.
-- Every start is within its season's limits.
+- Every start is within its season's limits, so new limits that would leave one outside are refused.
 - Only the landlord opens a season, sets its limits or ends it.
 - One season runs at a time, and one that has ended never changes.
-- The champion is whoever has the longest start when the season ends.
+- The champion is whoever has the longest start when the season ends. If several have it, they share the title.
 
 ## Other rules
 - A turn's total has to be one that three darts can score, so 179 is refused.
+- A game needn't end on a double, so a player may be left on 1.
+- Turns and challenges have no limit. The landlord can bar whoever abuses that.
 - A player's name has to have something visible in it, and no character that controls how text is drawn.
+- A look-alike letter, such as a Cyrillic A, makes a different name. A newcomer may learn that a name is taken.
 - Everyone begins each season on its opening start. That can be corrected until the season's first challenge.
 - Only someone who has played a confirmed game in a season can lead it or win it.
-- A game moves starts by the limits that apply when it's confirmed.
+- A game moves starts by the limits that apply when it's confirmed, even if they've only just changed.
 - A season can't end while a game is open.
 - A start can be from 1 to 9,999, and a step from 1 to 999.
 - An average counts a bust as a turn that scored nothing, and only confirmed games count.

@@ -1,7 +1,7 @@
 // A game's screen, as each of the people around it sees it.
 import test_tabs { BrowserTab, css }
 import server/scenarios { becomes_true, TestClient, wait }
-import ./helpers { beat, challenged, Fixture, game_after, open_season, regular }
+import ./helpers { beat, challenged, Fixture, game_after, landlord_called, open_season, regular }
 import ./main { play }
 import ./moves
 
@@ -98,6 +98,33 @@ test "one player asks to stop, and the other agrees" {
     anns.click("Yes, call it off")
     expect becomes_true(1s, () => bos.is_visible("Called off"))
     expect bos.count(css(".next-starts")) == 0
+  })
+}
+
+test "a landlord who has lost is offered just a loser's moves" {
+  play(() => {
+    (_, lee, ann) = (open_season(), landlord_called("Lee"), regular("Ann"))
+    fixture = game_after(ann, lee, [101])
+    lees = watch(lee, fixture)
+    expect buttons(lees) == ["Confirm the result", "Ask to stop"]
+    (asker, offered) = if each(true, false) {
+      (lee, "Confirm the result")
+    } else {
+      (ann, "Confirm the result, Call it off")
+    }
+
+    watch(asker, fixture).click("Ask to stop")
+    expect becomes_true(2s, () => buttons(lees).join(", ") == offered)
+  })
+}
+
+test "a landlord who hasn't lost is offered a call-off, and only their own take-back" {
+  play(() => {
+    (_, lee, ann) = (open_season(), landlord_called("Lee"), regular("Ann"))
+    lees = watch(lee, game_after(ann, lee, [60]))
+    expect buttons(lees) == ["Call it off"]
+    enter(lees, "101")
+    expect buttons(lees) == ["Confirm the result", "Take back my 101", "Call it off"]
   })
 }
 

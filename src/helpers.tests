@@ -40,6 +40,7 @@ pub fn change_limits(landlord: TestClient, limits: Limits) -> Text {
 }
 
 pub fn regular(name: Str) -> TestClient { invited(name).0 }
+pub fn landlord_called(name: Str) -> TestClient { invited(name, :landlord).0 }
 pub fn id_of(person: TestClient) -> Text { person.send(Server.account.me()).id }
 
 // A game that a test plays by calling the server. The home side throws first.

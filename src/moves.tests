@@ -1,7 +1,9 @@
 // These scenes call the server directly, as anyone could.
 import server/scenarios
 import ./account { joined }
-import ./helpers { beat, challenged, game_after, id_of, open_season, refusal, regular }
+import ./helpers {
+  beat, challenged, game_after, id_of, landlord_called, open_season, refusal, regular,
+}
 import ./main { play }
 
 with scenarios
@@ -153,5 +155,73 @@ test "a request to stop lapses at a take-back, and a late copy doesn't revive it
     bo.send(Server.moves.take_back(fixture.seen()))
     expect refusal(ann, asking).starts_with("The game had moved on")
     expect refusal(bo, Server.moves.call_off(fixture.seen())).starts_with("It takes both players")
+  })
+}
+
+// ## A landlord who plays
+
+const not_yours = "Only the latest turn can be taken back, and that isn't yours."
+
+const has_lost =
+  "You've lost this game, so it takes both players or another landlord to call it off."
+
+test "a landlord who has lost can't take back the winning turn, or call the game off" {
+  play(() => {
+    (_, lee, ann) = (open_season(), landlord_called("Lee"), regular("Ann"))
+    seen = game_after(ann, lee, [101]).seen()
+    expect refusal(lee, Server.moves.take_back(seen)) == not_yours
+    expect refusal(lee, Server.moves.call_off(seen)) == has_lost
+    lee.send(Server.moves.confirm(seen))
+    expect challenged(ann, lee).left() == (131, 86)
+  })
+}
+
+test "a landlord takes back only their own turn, but can close a game that they haven't lost" {
+  play(() => {
+    (_, lee, ann) = (open_season(), landlord_called("Lee"), regular("Ann"))
+    fixture = game_after(ann, lee, [60])
+    expect refusal(lee, Server.moves.take_back(fixture.seen())) == not_yours
+    lee.send(Server.moves.throw(fixture.seen(), 45))
+    lee.send(Server.moves.take_back(fixture.seen()))
+    lee.send(Server.moves.throw(fixture.seen(), 101))
+    lee.send(Server.moves.confirm(fixture.seen()))
+
+    next = game_after(ann, lee, [60])
+    expect next.left() == (86 - 60, 131)
+    lee.send(Server.moves.call_off(next.seen()))
+    expect challenged(ann, lee).left() == (86, 131)
+  })
+}
+
+test "a landlord's loss is called off if one player asks and the other agrees" {
+  play(() => {
+    (_, lee, ann) = (open_season(), landlord_called("Lee"), regular("Ann"))
+    seen = game_after(ann, lee, [101]).seen()
+    (asker, other, reason) = each(
+      (lee, ann, has_lost),
+      (ann, lee, "It takes both players or the landlord to call a game off."),
+    )
+    asker.send(Server.moves.ask_to_stop(seen))
+    expect refusal(asker, Server.moves.call_off(seen)) == reason
+    other.send(Server.moves.call_off(seen))
+    expect challenged(ann, lee).left() == (101, 101)
+  })
+}
+
+test "a landlord has every power in another landlord's game, unless they're playing in it" {
+  play(() => {
+    (_, ann) = (open_season(), regular("Ann"))
+    (lee, mo) = (landlord_called("Lee"), landlord_called("Mo"))
+    fixture = game_after(ann, lee, [101])
+    mo.send(Server.moves.take_back(fixture.seen()))
+    expect fixture.details().summary.thrower == :home and fixture.left() == (101, 101)
+    ann.send(Server.moves.throw(fixture.seen(), 101))
+    mo.send(Server.moves.call_off(fixture.seen()))
+
+    seen = game_after(mo, lee, [101]).seen()
+    expect refusal(lee, Server.moves.take_back(seen)) == not_yours
+    expect refusal(lee, Server.moves.call_off(seen)) == has_lost
+    mo.send(Server.moves.confirm(seen))
+    expect challenged(mo, lee).left() == (131, 86)
   })
 }

@@ -122,6 +122,18 @@ fn may_call_off(game: Game, tx: Tx) -> Bool {
   game.wants_to_stop is some(side) and is_by(game, side.other(), tx)
 }
 
+// This and the next don't look at the caller's role, so none is let off.
+fn keeps_opponents_turns(was: Game, now: Game, tx: Tx) -> Bool {
+  if now.leg.turns.size >= was.leg.turns.size { return true }
+  was.leg.turns[now.leg.turns.size..].all(turn => not is_by(was, turn.side.other(), tx))
+}
+
+fn keeps_opponents_win(was: Game, now: Game, tx: Tx) -> Bool {
+  (:playing, some(winner), :called_off(_)) =
+    (was.stage, was.leg.winner(), now.stage) else return true
+  not is_by(was, winner.other(), tx) or was.wants_to_stop == winner
+}
+
 // Otherwise a player could keep their opponent's request in hand, and use it once they'd lost.
 fn drops_old_request(was: Game, now: Game) -> Bool {
   now.wants_to_stop is none or (now.leg.turns == was.leg.turns and now.stage == was.stage)

@@ -71,6 +71,18 @@ pub State is saved_state.Stored {
     )
     proved require kept_stages
 
+    kept_opponents = tx.keeps_rule(
+      "nobody takes back their opponent's turn",
+      all_edited_games(before, after, (was, now) => keeps_opponents_turns(was, now, tx)),
+    )
+    proved require kept_opponents
+
+    kept_wins = tx.keeps_rule(
+      "nobody who has lost a game calls it off, unless the winner has asked to",
+      all_edited_games(before, after, (was, now) => keeps_opponents_win(was, now, tx)),
+    )
+    proved require kept_wins
+
     kept_requests = tx.keeps_rule(
       "a request to stop lapses once the game moves on",
       all_edited_games(before, after, (was, now) => drops_old_request(was, now)),

@@ -17,7 +17,10 @@ fn pub_with_regulars() -> State {
 
 // Returns whether the rules let `user_id` make this edit. Lou is the landlord.
 fn State.allows(self, user_id: Str, make_edit: fn(edit State)) -> Bool {
-  role: Role = if user_id == "lou" { :landlord } else { :regular }
+  @allows_as(if user_id == "lou" { :landlord } else { :regular }, user_id, make_edit)
+}
+
+fn State.allows_as(self, role: Role, user_id: Str, make_edit: fn(edit State)) -> Bool {
   var after = copy self, tx = saved_state.fake_tx(user_id, Moment.epoch(), role.rank())
   make_edit(edit after)
   saved_state.run_rules(self, after, edit tx)
@@ -302,6 +305,28 @@ test "it takes both players or the landlord to call off a game that's been accep
   before.edit_game(game => { game.wants_to_stop = :away })
   expect before.allows(who, db => db.edit_game(game => game.move_to(:called_off(who))))
     == (who is "ann" | "lou")
+}
+
+test "nobody takes back their opponent's turn" {
+  (role, who) = (each(Role.regular, Role.landlord), each("ann", "bo"))
+  expect pub_after([60]).allows_as(role, who, db => db.edit_game(game => game.take_back()))
+    == (who == "ann")
+  expect pub_after([60, 45]).allows_as(role, who, db => db.edit_game(game => game.take_back()))
+    == (who == "bo")
+}
+
+fn State.allows_call_off(self, role: Role, who: Str) -> Bool {
+  @allows_as(role, who, db => db.edit_game(game => game.move_to(:called_off(who))))
+}
+
+test "nobody who has lost a game calls it off, unless the winner has asked to" {
+  expect pub_after([180, 0, 120]).allows_call_off(:landlord, "bo")
+
+  var before = pub_after([180, 0, 121])
+  asker: Side? = each(none, some(Side.home), some(Side.away))
+  before.edit_game(game => { game.wants_to_stop = asker })
+  expect before.allows_call_off(:landlord, "ann")
+  expect before.allows_call_off(each(Role.regular, Role.landlord), "bo") == (asker == :home)
 }
 
 test "a request to stop lapses once the game moves on" {

@@ -3,7 +3,6 @@
 ## Open questions
 The brief leaves these open. Each says what the app does for now.
 
-- **Does a landlord keep their powers in their own game?** Yes. They can confirm their own win, after changing the steps if they like. They can also escape a loss, by taking back the winning turn or calling the game off. The game shows who confirmed it or called it off, but keeps no lasting record of a take-back. The alternative is to treat them as an ordinary player, and then only a second landlord could settle their game if the opponent walked out.
 - **Should the landlord be able to change someone's name?** They can't. A stranger who joins holds their name for good, even once barred, and can find out which names are taken. A look-alike letter, such as a Cyrillic A, still makes a different name.
 
 ## Rules that must always hold
@@ -12,7 +11,8 @@ The brief leaves these open. Each says what the app does for now.
 - A **visitor** can only join, sign in or reset a password.
 - A **newcomer** has joined, and sees only their own account until the landlord lets them in.
 - A **regular** sees every player's name, game and start, and plays their own games.
-- A **landlord** is a regular who also runs the seasons, lets people in, and can confirm, call off or take back the latest turn of any game.
+- A **landlord** is a regular who also runs the seasons, lets people in, and can confirm, call off or take back the latest turn of anyone else's game, even another landlord's.
+- A landlord can close any open game, by confirming it or calling it off, so a season can always be ended.
 - Only a landlord sees email addresses.
 - Nobody takes a name that differs from another only in capitals, spacing or invisible characters.
 
@@ -23,9 +23,11 @@ The brief leaves these open. Each says what the app does for now.
 - Nobody goes below zero. A turn that would scores nothing, and play passes on.
 - The first player on exactly zero has won, and nobody throws after that.
 - A turn that's sent twice counts once.
-- Only the latest turn can be taken back, by whoever threw it or the landlord. Once a turn has been followed by another, it's final, for a landlord too.
+- Only the latest turn can be taken back, by whoever threw it or a landlord who isn't playing. Nobody takes back their opponent's turn.
+- Once a turn has been followed by another, it's final, for a landlord too.
 - Only the loser or the landlord can confirm a game, and only once it's won.
-- Once a game is accepted, calling it off takes both players or a landlord, even one who is playing in it.
+- Once a game is accepted, calling it off takes both players or a landlord, who may be playing in it.
+- Nobody who has lost a game calls it off unless the winner has asked to, not even a landlord.
 - A request to call a game off lapses at the next turn or take-back.
 - A game that's confirmed or called off never changes.
 
@@ -51,6 +53,6 @@ The brief leaves these open. Each says what the app does for now.
 - An average counts a bust as a turn that scored nothing, and only confirmed games count.
 - The results and the history chart put games in the order of their challenges, however late they're confirmed.
 - Either player or the landlord can call off a challenge that hasn't been accepted.
-- A landlord never asks to stop, and a player can't while a request stands.
+- A landlord asks to stop only in a game that they've lost. Nobody can ask while a request stands.
 - Someone who is barred keeps their games and their place. Any game that they're in stays open for the landlord to settle.
 - The challenger says who throws first. In a rematch, the loser does.

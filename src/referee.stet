@@ -21,12 +21,13 @@ pub fn refusal(game: Game, asker: Asker, action: Action) -> Str? {
       == (is_playing and game.leg.winner() is none and asker.side == game.leg.thrower())
   }
 
+  spec is_player = asker.side is not none
   claim if action is :take_back {
     (result is none)
       == (is_playing
         and game.taken_back is none
         and game.leg.turns.last() is some(latest)
-        and (asker.side == latest.side or asker.is_landlord))
+        and (asker.side == latest.side or (asker.is_landlord and not is_player)))
   }
 
   claim if action is :confirm {
@@ -36,17 +37,18 @@ pub fn refusal(game: Game, asker: Asker, action: Action) -> Str? {
         and (asker.side == winner.other() or asker.is_landlord))
   }
 
-  spec is_player = asker.side is not none
+  spec has_lost = game.leg.winner() is some(winner) and asker.side == winner.other()
+  spec decides_alone = asker.is_landlord and not has_lost
   claim if action is :ask_to_stop {
     (result is none)
-      == (is_playing and is_player and not asker.is_landlord and game.wants_to_stop is none)
+      == (is_playing and is_player and not decides_alone and game.wants_to_stop is none)
   }
 
   spec opponent_has_asked = asker.side is some(own) and game.wants_to_stop == own.other()
   claim if action is :call_off {
     (result is none) == match game.stage {
       :challenged => is_player or asker.is_landlord
-      :playing => opponent_has_asked or asker.is_landlord
+      :playing => opponent_has_asked or decides_alone
       :confirmed(_) | :called_off(_) => false
     }
   }
@@ -90,7 +92,7 @@ fn take_back_refusal(game: Game, asker: Asker) -> Str? {
     return "The latest turn has already been taken back, and those before it stand."
   }
 
-  if asker.side == latest.side or asker.is_landlord { return none }
+  if asker.side == latest.side or (asker.is_landlord and asker.side is none) { return none }
   "Only the latest turn can be taken back, and that isn't yours."
 }
 
@@ -101,12 +103,22 @@ fn confirm_refusal(game: Game, asker: Asker) -> Str? {
 }
 
 fn ask_to_stop_refusal(game: Game, asker: Asker) -> Str? {
-  if asker.is_landlord { return "The landlord can call a game off without asking." }
+  if may_call_off_alone(game, asker) { return "The landlord can call a game off without asking." }
   if game.wants_to_stop is not none { return "One of you has already asked to call it off." }
   none
 }
 
 fn call_off_refusal(game: Game, asker: Asker) -> Str? {
-  if asker.is_landlord or asker.side == game.wants_to_stop?.other() { return none }
+  if may_call_off_alone(game, asker) or asker.side == game.wants_to_stop?.other() { return none }
+  if asker.is_landlord {
+    return "You've lost this game, so it takes both players or another landlord to call it off."
+  }
+
   "It takes both players or the landlord to call a game off."
+}
+
+// A landlord keeps this power in their own game until they lose it, since an opponent may walk out.
+fn may_call_off_alone(game: Game, asker: Asker) -> Bool {
+  if game.leg.winner() is some(winner) and asker.side == winner.other() { return false }
+  asker.is_landlord
 }

@@ -3,7 +3,8 @@ import tasks
 import server/scenarios { kill, start }
 import ./handicap { Limits }
 import ./helpers {
-  challenged, change_limits, game_after, id_of, open_season, refusal, regular, test_limits,
+  challenged, change_limits, game_after, id_of, landlord_called, open_season, refusal, regular,
+  test_limits,
 }
 import ./main { play }
 import ./moves
@@ -134,12 +135,13 @@ test "if a confirmation and new limits come together, both starts move by the li
   })
 }
 
-test "if a winning turn crosses with an agreement to stop, only one of them counts" {
+test "if a winning turn crosses with the opponent's call-off, only one of them counts" {
   play(() => {
-    (_, ann, bo) = (open_season(), regular("Ann"), regular("Bo"))
+    (_, ann, is_landlord) = (open_season(), regular("Ann"), each(false, true))
+    bo = if is_landlord { landlord_called("Bo") } else { regular("Bo") }
     fixture = game_after(ann, bo, [])
     seen = fixture.seen()
-    ann.send(Server.moves.ask_to_stop(seen))
+    if not is_landlord { ann.send(Server.moves.ask_to_stop(seen)) }
     (throwing, stopping) = simulate(
       only: [],
       () => tasks.all(

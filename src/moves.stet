@@ -9,7 +9,7 @@ import ../share/sides { Pair, Side }
 import ./game { Game, Stamp }
 import ./games
 import ./scoring { Leg, Turn }
-import ./state { as_regular, is_let_in, never_goes_back, State, Viewer }
+import ./state { as_regular, is_landlord, is_let_in, is_unsettled, never_goes_back, State, Viewer }
 
 // Returns the new game's id.
 export mutation challenge(
@@ -200,4 +200,23 @@ pub fn confirming_saves_the_starts_shown(
         and shown.summary.scores.get(side).next_start == saved
     }
   )
+}
+
+// Nor this. It proves that a landlord can close any open game, even one that they've lost.
+pub fn a_landlord_can_close_any_game(
+  user: User,
+  now: Now,
+  edit db: State,
+  seen: Seen<Stamp>,
+) {
+  spec id = seen.value.id
+  claim if is_landlord(user)
+      and (old db).saved_game(id) is some(was)
+      and is_unsettled(was)
+      and was.revision == seen.value.revision
+      and (old db).saved_season(was.season) is not none {
+    succeeds and db.saved_game(id) is some(closed) and not is_unsettled(closed)
+  }
+
+  call_off(user, edit db, seen) catch _ { confirm(user, now, edit db, seen) }
 }

@@ -4,6 +4,8 @@ import server/scenarios { becomes_true, TestClient, wait }
 import ./helpers { beat, challenged, Fixture, game_after, landlord_called, open_season, regular }
 import ./main { play }
 import ./moves
+import ./people { invited }
+import ./roles { Role }
 
 with scenarios, test_tabs
 
@@ -125,6 +127,27 @@ test "a landlord who hasn't lost is offered a call-off, and only their own take-
     expect buttons(lees) == ["Call it off"]
     enter(lees, "101")
     expect buttons(lees) == ["Confirm the result", "Take back my 101", "Call it off"]
+  })
+}
+
+test "a won game's hints name just those who can confirm it or take it back, whoever is playing" {
+  play(() => {
+    (winner_role, loser_role) =
+      (each(Role.regular, Role.landlord), each(Role.regular, Role.landlord))
+    (landlord, (ann, _), (bo, _)) =
+      (open_season(), invited("Ann", winner_role), invited("Bo", loser_role))
+    fixture = game_after(ann, bo, [101])
+    (anns, bos) = (watch(ann, fixture), watch(bo, fixture))
+    tabs = [anns, bos, watch(landlord, fixture)]
+
+    expect bos.is_visible(
+      "If it's wrong, the winner or a landlord who isn't playing can take the last turn back."
+    )
+    expect tabs.map(tab => tab.has_text(css(".controls"), "Take back")) == [true, false, true]
+
+    expect tabs.all(tab => tab.is_visible("The starts move once Bo or any landlord confirms it."))
+    expect tabs.map(tab => tab.is_visible("Confirm the result"))
+      == [winner_role is :landlord, true, true]
   })
 }
 

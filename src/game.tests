@@ -69,7 +69,7 @@ test "the loser sees where the starts will go, and confirms" {
     fixture = game_after(ann, bo, [60, 101])
     (anns, bos) = (watch(ann, fixture), watch(bo, fixture))
     expect bos.is_visible("You won") and buttons(bos) == ["Take back my 101", "Ask to stop"]
-    expect bos.is_visible("The starts move once Ann or the landlord confirms it.")
+    expect bos.is_visible("The starts move once Ann or any landlord confirms it.")
     expect anns.texts(css(".next-starts li")) == ["Ann 101 → 86", "Bo 101 → 131"]
     anns.click("Confirm the result")
     expect becomes_true(1s, () => bos.is_visible("Confirmed by Ann."))

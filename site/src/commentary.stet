@@ -28,7 +28,7 @@ pub fn remark(game: Details) -> Text? {
     }
     :won => {
       loser = name_of(game, (try game.summary.winner).other())
-      "The starts move once {loser} or the landlord confirms it."
+      "The starts move once {loser} or any landlord confirms it."
     }
     :confirmed => "Confirmed by {try game.closed_by}."
     :called_off => "{try game.closed_by} called it off, so no starts moved."

@@ -48,7 +48,7 @@ view MainMove(game: Details) {
       "Confirm the result"
     </button>
     if not game.my_actions.has(:take_back) {
-      <small>"If it's wrong, the winner or the landlord can take the last turn back."</small>
+      <small>"If it's wrong, the winner or a landlord who isn't playing can take the last turn back."</small>
     }
   }
 }

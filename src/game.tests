@@ -1,11 +1,13 @@
 // A game's screen, as each of the people around it sees it.
 import test_tabs { BrowserTab, css }
 import server/scenarios { becomes_true, TestClient, wait }
+import ./account { signed_in }
 import ./helpers { beat, challenged, Fixture, game_after, landlord_called, open_season, regular }
 import ./main { play }
 import ./moves
 import ./people { invited }
 import ./roles { Role }
+import ./seasons
 
 with scenarios, test_tabs
 
@@ -165,6 +167,37 @@ test "a rematch is from the new starts, and the loser throws first" {
     expect becomes_true(1s, () => bos.is_visible("Your throw"))
     expect bos.texts(css(".lit .left")) == ["86"]
   })
+}
+
+test "Rematch goes while the opponent is busy or barred, and between seasons" {
+  play(() => {
+    (landlord, ann, (bo, bo_id)) = (open_season(), regular("Ann"), invited("Bo"))
+    fixture = game_after(ann, bo, [101])
+    bo.send(Server.moves.confirm(fixture.seen()))
+    (anns, bos) = (watch(ann, fixture), watch(bo, fixture))
+    expect offers_rematch(anns) and offers_rematch(bos)
+
+    other = challenged(bo, regular("Cy"))
+    expect not offers_rematch(anns)
+    bo.send(Server.moves.call_off(other.seen()))
+    expect offers_rematch(anns)
+
+    bos.close()
+    landlord.send(Server.people.set_disabled(bo_id, true))
+    expect not offers_rematch(anns)
+    landlord.send(Server.people.set_disabled(bo_id, false))
+
+    landlord.send(Server.seasons.end(1))
+    bos_again = watch(signed_in("Bo"), fixture)
+    expect not offers_rematch(anns) and not offers_rematch(bos_again)
+    _ = open_season("Spring")
+    expect offers_rematch(anns) and offers_rematch(bos_again)
+  })
+}
+
+fn offers_rematch(tab: BrowserTab) -> Bool {
+  wait(2s)
+  tab.is_visible("Rematch")
 }
 
 // ## Entering turns

@@ -1,7 +1,9 @@
 // A game's screen, as each of the people around it sees it.
+import calls { Seen }
 import test_tabs { BrowserTab, css }
 import server/scenarios { becomes_true, TestClient, wait }
 import ./account { signed_in }
+import ./games
 import ./helpers { beat, challenged, Fixture, game_after, landlord_called, open_season, regular }
 import ./main { play }
 import ./moves
@@ -198,6 +200,63 @@ test "Rematch goes while the opponent is busy or barred, and between seasons" {
 fn offers_rematch(tab: BrowserTab) -> Bool {
   wait(2s)
   tab.is_visible("Rematch")
+}
+
+// What can happen to two players after their game.
+type Event =
+  | plays_another(Side)
+  | leaves_game(Side)
+  | bar(Bool)
+  | new_role(Role)
+  | end_season
+  | new_season
+
+type Events = List<Event> where it.size <= 5
+
+test "Rematch is offered just if that challenge would be accepted" (
+  events: Events,
+  is_challenger: Bool,
+) {
+  set_time_limit(5m)
+  play(() => {
+    (landlord, ann, (bo, bo_id)) = (open_season(), regular("Ann"), invited("Bo"))
+    players = if is_challenger {
+      Pair { home: ann, away: bo }
+    } else {
+      Pair { home: bo, away: ann }
+    }
+
+    fixture = game_after(players.home, players.away, [101])
+    landlord.send(Server.moves.confirm(fixture.seen()))
+    tab = watch(ann, fixture)
+
+    for event in events {
+      // An event that's refused, such as ending the season during a game, just doesn't happen.
+      {
+        match event {
+          :plays_another(side) => _ = challenged(players.get(side), landlord)
+          :leaves_game(side) => {
+            id = players.get(side).send(Server.account.me()).game_id else continue
+            landlord.send(
+              Server.moves.call_off(Seen.of(landlord.send(Server.games.details(id)).stamp))
+            )
+          }
+          :bar(is_barred) => landlord.send(Server.people.set_disabled(bo_id, is_barred))
+          :new_role(role) => landlord.send(Server.people.set_role(bo_id, role))
+          :end_season => {
+            number = landlord.send(Server.seasons.plan()).running else continue
+            landlord.send(Server.seasons.end(number))
+          }
+          :new_season => _ = open_season()
+        }
+      } catch error {
+        expect error.kind is :invalid | :forbidden | :signed_out
+      }
+    }
+
+    is_offered = offers_rematch(tab)
+    expect is_offered == (ann.post_call(Server.moves.challenge(bo_id, :home)).status() == 200)
+  })
 }
 
 // ## Entering turns

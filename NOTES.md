@@ -56,3 +56,4 @@ The brief leaves these open. Each says what the app does for now.
 - A landlord asks to stop only in a game that they've lost. Nobody can ask while a request stands.
 - Someone who is barred keeps their games and their place. Any game that they're in stays open for the landlord to settle.
 - The challenger says who throws first. In a rematch, the loser does.
+- A confirmed game offers its players a rematch only while that challenge would be allowed.

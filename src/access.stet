@@ -40,9 +40,7 @@ pub fn State.name_on_account(self, _landlord: Staff, id: Str) -> Text { @player_
 // A player's row only goes if their invitation is withdrawn.
 fn State.player_name(self, id: Str) -> UserName { @players.get(id)?.name else "Someone who left" }
 
-pub fn State.is_regular(self, _viewer: Viewer, id: Str) -> Bool {
-  @players.get(id)?.is_regular == true
-}
+fn State.is_regular(self, _viewer: Viewer, id: Str) -> Bool { @players.get(id)?.is_regular == true }
 
 pub fn State.regulars(self, _viewer: Viewer) -> List<(Text, Player)> {
   claim every (id, player) in result { @is_on_board(id) and @goes_by(id, player.name) }
@@ -105,6 +103,28 @@ pub fn State.is_in_game(self, _viewer: Viewer, player_id: Str) -> Bool {
   claim result == @is_busy(player_id)
 
   @games.count_by(it => it.open_for_player, player_id) > 0
+}
+
+// Returns why the viewer may not challenge this person now, or none if they may.
+pub fn State.challenge_refusal(self, viewer: Viewer, opponent_id: Str) -> Text? {
+  if @running_season(viewer) is none {
+    return "No season is running. Ask the landlord to open one."
+  }
+
+  if opponent_id == viewer.id { return "You can't play against yourself." }
+  if not @is_regular(viewer, viewer.id) or not @is_regular(viewer, opponent_id) {
+    return "Only regulars can play."
+  }
+
+  if @is_in_game(viewer, viewer.id) {
+    return "You're already in a game. That has to be confirmed or called off first."
+  }
+
+  if @is_in_game(viewer, opponent_id) {
+    return "{@name_of(viewer, opponent_id)} is already in a game."
+  }
+
+  none
 }
 
 pub fn State.open_games(self, _viewer: Viewer, season: Int) -> List<(Text, Game)> {

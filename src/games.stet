@@ -39,6 +39,7 @@ pub data Details {
   closed_by: Text?,  // the name of whoever confirmed it or called it off
   my_side: Side?,
   my_actions: List<Action>,
+  may_rematch: Bool,
 }
 
 // A confirmed game. `turn_count` is how many turns the winner took.
@@ -86,6 +87,14 @@ export query details(user: User, db: State, id: Text) -> Details {
     }
   }
 
+  // A confirmed game's players are offered a rematch just if that challenge would be accepted.
+  claim if succeeds and db.saved_game(id) is some(saved) {
+    result.may_rematch
+      == (saved.stage is :confirmed(_)
+        and saved.side_of(user.id) is some(side)
+        and db.may_challenge(user, saved.players.get(side.other())))
+  }
+
   viewer = as_regular(user)
   game = db.game(viewer, id)
   Details {
@@ -99,7 +108,14 @@ export query details(user: User, db: State, id: Text) -> Details {
     closed_by: game.closed_by().map(closer => db.name_of(viewer, closer)),
     my_side: game.side_of(viewer.id),
     my_actions: Action.all.filter(action => viewer.refusal(game, action) is none),
+    may_rematch: may_rematch(db, viewer, game),
   }
+}
+
+fn may_rematch(db: State, viewer: Viewer, game: Game) -> Bool {
+  side = game.side_of(viewer.id) else return false
+  game.stage is :confirmed(_)
+    and db.challenge_refusal(viewer, game.players.get(side.other())) is none
 }
 
 // The newest comes first.

@@ -9,7 +9,7 @@ import ../share/sides { Pair, Side }
 import ./game { Game, Stamp }
 import ./games
 import ./scoring { Leg, Turn }
-import ./state { as_regular, is_landlord, is_let_in, is_unsettled, never_goes_back, State, Viewer }
+import ./state { as_regular, is_landlord, is_unsettled, never_goes_back, State }
 
 // Returns the new game's id.
 export mutation challenge(
@@ -19,15 +19,7 @@ export mutation challenge(
   opponent_id: Text,
   first: Side,
 ) -> Text {
-  spec was = old db
-  claim succeeds
-    == (is_let_in(user)
-      and was.is_in_season()
-      and opponent_id != user.id
-      and was.is_on_board(user.id)
-      and was.is_on_board(opponent_id)
-      and not was.is_busy(user.id)
-      and not was.is_busy(opponent_id))
+  claim succeeds == (old db).may_challenge(user, opponent_id)
   claim if succeeds {
     db.saved_game(result) is some(game)
       and game.players == Pair { home: user.id, away: opponent_id }
@@ -35,11 +27,10 @@ export mutation challenge(
   }
 
   viewer = as_regular(user)
-  season = db.running_season(viewer)
-    else fail calls.invalid("No season is running. Ask the landlord to open one.")
-  check_both_are_free(db, viewer, opponent_id)
+  if db.challenge_refusal(viewer, opponent_id) is some(reason) { fail calls.invalid(reason) }
 
   id = tx.new_id()
+  season = db.season_count(viewer)
   players = Pair { home: viewer.id, away: opponent_id }
   starts = Pair {
     home: db.start(viewer, season, viewer.id),
@@ -48,21 +39,6 @@ export mutation challenge(
 
   db.add_game(id, Game { season, players, began: tx.now, leg: Leg(starts, first) })
   id
-}
-
-fn check_both_are_free(db: State, viewer: Viewer, opponent_id: Str) {
-  if opponent_id == viewer.id { fail calls.invalid("You can't play against yourself.") }
-  if not db.is_regular(viewer, viewer.id) or not db.is_regular(viewer, opponent_id) {
-    fail calls.invalid("Only regulars can play.")
-  }
-
-  if db.is_in_game(viewer, viewer.id) {
-    fail calls.invalid("You're already in a game. That has to be confirmed or called off first.")
-  }
-
-  if db.is_in_game(viewer, opponent_id) {
-    fail calls.invalid("{db.name_of(viewer, opponent_id)} is already in a game.")
-  }
 }
 
 export mutation accept(user: User, edit db: State, seen: Seen<Stamp>) {
@@ -203,12 +179,7 @@ pub fn confirming_saves_the_starts_shown(
 }
 
 // Nor this. It proves that a landlord can close any open game, even one that they've lost.
-pub fn a_landlord_can_close_any_game(
-  user: User,
-  now: Now,
-  edit db: State,
-  seen: Seen<Stamp>,
-) {
+pub fn a_landlord_can_close_any_game(user: User, now: Now, edit db: State, seen: Seen<Stamp>) {
   spec id = seen.value.id
   claim if is_landlord(user)
       and (old db).saved_game(id) is some(was)

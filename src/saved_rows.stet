@@ -50,6 +50,16 @@ pub spec fn State.keeps_other_games(self, was: State, id: Text) -> Bool {
 pub spec fn is_let_in(user: User) -> Bool { user.role >= Role.regular.rank() }
 pub spec fn is_landlord(user: User) -> Bool { user.role >= Role.landlord.rank() }
 
+pub spec fn State.may_challenge(self, user: User, opponent_id: Text) -> Bool {
+  is_let_in(user)
+    and @is_in_season()
+    and opponent_id != user.id
+    and @is_on_board(user.id)
+    and @is_on_board(opponent_id)
+    and not @is_busy(user.id)
+    and not @is_busy(opponent_id)
+}
+
 // The referee's claims say just when this is true.
 pub spec fn may(user: User, game: Game, action: Action) -> Bool {
   asker = Asker { side: game.side_of(user.id), is_landlord: is_landlord(user) }

@@ -48,7 +48,9 @@ view MainMove(game: Details) {
       "Confirm the result"
     </button>
     if not game.my_actions.has(:take_back) {
-      <small>"If it's wrong, the winner or a landlord who isn't playing can take the last turn back."</small>
+      <small>
+        "If it's wrong, the winner or a landlord who isn't playing can take the last turn back."
+      </small>
     }
   }
 }
@@ -77,7 +79,7 @@ view WhatNext(game: Details, own_game_id: Text?) {
     if id != game.summary.id {
       <a class="button primary main" href="/games/{id}">"On to your next game"</a>
     }
-  } else if game.summary.winner is some(winner) {
+  } else if game.may_rematch and game.summary.winner is some(winner) {
     // By custom the loser throws first, and whoever challenges is the new game's home side.
     first: Side = if winner == own_side { :away } else { :home }
     opponent = game.summary.scores.get(own_side.other())

@@ -134,6 +134,39 @@ test "each line follows a player's start through the season's games" {
   })
 }
 
+// The classes that give a player's line and its key in the legend their color and dashes.
+fn style_of(tab: BrowserTab, name: Str) -> Text {
+  position = 1 + (tab.texts(css(".legend button")).find(name) else panic("they have no line"))
+  line =
+    tab.attribute(css("polyline:nth-of-type({position})"), "class") else panic("it has no class")
+  key = tab.attribute(css(".legend button", text: name), "class") else panic("it has no class")
+  expect key.ends_with(line)
+  line
+}
+
+test "lines keep their colors when an earlier challenge is confirmed after theirs" {
+  play(() => {
+    (landlord, bo, di) = (open_season(), regular("Bo"), regular("Di"))
+    earlier = game_after(regular("Ann"), bo, [101])
+    beat(regular("Cy"), di)
+    board = landlord.open_tab("/")
+    before = ["Cy", "Di"].map(name => style_of(board, name))
+
+    bo.send(Server.moves.confirm(earlier.seen()))
+    expect becomes_true(2s, () => board.count(css("polyline")) == 4)
+    season = di.open_tab("/seasons/1")
+    for tab in [board, bo.open_tab("/"), season] {
+      after = ["Cy", "Di", "Ann", "Bo"].map(name => style_of(tab, name))
+      expect after[..2] == before and Set.of(after).size == 4
+    }
+
+    // Cy's game still comes second, along the chart and in the results.
+    expect board.attribute(css("polyline.{before[0]}"), "points") == "0,30 1,30 2,0 2,0"
+    season.click("Results")
+    expect season.texts(css(".row-link")) == ["Cy", "Ann"]
+  })
+}
+
 // ## A season's own screen
 
 fn rows(tab: BrowserTab) -> List<Text> {

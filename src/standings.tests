@@ -1,8 +1,8 @@
 // These read the season's figures and drawings back from the page.
 import test_tabs { BrowserTab, css }
-import server/scenarios { becomes_true, TestClient }
+import server/scenarios { becomes_true, move_clock, TestClient, wait }
 import ./account { signed_in }
-import ./helpers { beat, game_after, id_of, open_season, regular, test_limits }
+import ./helpers { beat, Fixture, game_after, id_of, open_season, regular, test_limits }
 import ./main { play }
 import ./moves
 import ./people
@@ -165,6 +165,58 @@ test "lines keep their colors when an earlier challenge is confirmed after their
     season.click("Results")
     expect season.texts(css(".row-link")) == ["Cy", "Ann"]
   })
+}
+
+// There are eight colors, so this many players need dashes too.
+const player_count = 12
+
+type Pick = u8 where it < player_count
+
+// After a short step back the server's time stands still, and after a long one it goes back too.
+type Event = play_game(Pick, Pick) | confirm(Pick) | set_clock_back(is_long: Bool)
+type Events = List<Event> where it.size <= 12
+
+test "a line keeps its color and dashes, in whatever order games are confirmed" (events: Events) {
+  set_time_limit(10m)
+  play(() => {
+    landlord = open_season()
+    var free = List.filled_by(player_count, i => regular("p{i}"))
+    var waiting = List<Fixture>(), styles = Map<Text, Text>()
+    tab = landlord.open_tab("/")
+
+    (opening, closing) = (List.filled(5, Event.play_game(0, 0)), List.filled(6, Event.confirm(0)))
+    for event in opening + events + closing {
+      match event {
+        :play_game(first, second) => {
+          if free.is_empty() { continue }
+          home = free.remove(Int(first) % free.size)
+          away = free.remove(Int(second) % free.size)
+          fixture = game_after(home, away, [])
+          home.send(Server.moves.throw(fixture.seen(), fixture.left().0))
+          waiting.push(fixture)
+        }
+        :confirm(pick) => {
+          if waiting.is_empty() { continue }
+          fixture = waiting.remove(Int(pick) % waiting.size)
+          landlord.send(Server.moves.confirm(fixture.seen()))
+          free += [fixture.home, fixture.away]
+          expect_same_styles(tab, edit styles)
+        }
+        :set_clock_back(is_long) => move_clock(if is_long { -10m } else { -50s })
+      }
+    }
+
+    expect styles.size >= 10 and Set.of(styles.values()).size == styles.size
+  })
+}
+
+// `styles` has the style that each player's line was first seen with.
+fn expect_same_styles(tab: BrowserTab, edit styles: Map<Text, Text>) {
+  wait(2s)
+  for name in tab.texts(css(".legend button")) {
+    style = style_of(tab, name)
+    expect styles.get_or_insert(name, style) == style
+  }
 }
 
 // ## A season's own screen

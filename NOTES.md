@@ -52,6 +52,7 @@ The brief leaves these open. Each says what the app does for now.
 - A start can be from 1 to 9,999, and a step from 1 to 999.
 - An average counts a bust as a turn that scored nothing, and only confirmed games count.
 - The results and the history chart put games in the order of their challenges, however late they're confirmed.
+- Once a player has a line on the history chart, it keeps its color and dashes for that season.
 - Either player or the landlord can call off a challenge that hasn't been accepted.
 - A landlord asks to stop only in a game that they've lost. Nobody can ask while a request stands.
 - Someone who is barred keeps their games and their place. Any game that they're in stays open for the landlord to settle.

@@ -3,7 +3,9 @@ import ../share/sides { Pair, Side }
 import ./scoring { Leg, Start, Turn }
 import ../share/darts { Total }
 
-pub data Confirmation { by: Text, at: Moment, next_starts: Pair<Start> }
+// Ids sort confirmations into the order that they were made, even where their times tie or go back.
+// Those that were saved before there were ids have "".
+pub data Confirmation { by: Text, at: Moment, next_starts: Pair<Start>, id: Text = "" }
 
 // A game that's been won is still `playing` until it's confirmed, since the winning turn can be
 // taken back.

@@ -3,7 +3,7 @@
 // rules.stet can't see a call, so it would pass a mutation that refused everyone, or saved
 // something other than what was sent. The claims here rule those out.
 import calls { Seen }
-import server/backend { Now, Tx, User }
+import server/backend { Tx, User }
 import ../share/darts { Total }
 import ../share/sides { Pair, Side }
 import ./game { Game, Stamp }
@@ -87,7 +87,7 @@ export mutation take_back(user: User, edit db: State, seen: Seen<Stamp>) {
   db.put_game(seen.value.id, game)
 }
 
-export mutation confirm(user: User, now: Now, edit db: State, seen: Seen<Stamp>) {
+export mutation confirm(user: User, edit db: State, edit tx: Tx, seen: Seen<Stamp>) {
   spec id = seen.value.id
 
   // By rules.stet, a game begins in a running season, and no season is ever removed.
@@ -100,7 +100,7 @@ export mutation confirm(user: User, now: Now, edit db: State, seen: Seen<Stamp>)
   viewer = as_regular(user)
   game = db.game_for(viewer, seen, :confirm)
   winner = game.leg.winner() else panic("the referee only lets a won game be confirmed")
-  db.confirm_game(viewer, seen.value.id, winner, now)
+  db.confirm_game(viewer, seen.value.id, winner, edit tx)
 }
 
 export mutation ask_to_stop(user: User, edit db: State, seen: Seen<Stamp>) {
@@ -162,14 +162,14 @@ pub fn a_turn_sent_twice_counts_once(
 // confirming saves, if nothing has changed in between.
 pub fn confirming_saves_the_starts_shown(
   user: User,
-  now: Now,
   edit db: State,
+  edit tx: Tx,
   seen: Seen<Stamp>,
 ) -> ProofOnly<Bool> {
   claim result
 
   shown = games.details(user, db, seen.value.id) catch _ { return proof_only(true) }
-  confirm(user, now, edit db, seen) catch _ { return proof_only(true) }
+  confirm(user, edit db, edit tx, seen) catch _ { return proof_only(true) }
   proof_only(
     db.saved_game(seen.value.id) is some(game) and every side: Side {
       db.saved_start(game.season, game.players.get(side)) is some(saved)
@@ -179,7 +179,7 @@ pub fn confirming_saves_the_starts_shown(
 }
 
 // Nor this. It proves that a landlord can close any open game, even one that they've lost.
-pub fn a_landlord_can_close_any_game(user: User, now: Now, edit db: State, seen: Seen<Stamp>) {
+pub fn a_landlord_can_close_any_game(user: User, edit db: State, edit tx: Tx, seen: Seen<Stamp>) {
   spec id = seen.value.id
   claim if is_landlord(user)
       and (old db).saved_game(id) is some(was)
@@ -189,5 +189,5 @@ pub fn a_landlord_can_close_any_game(user: User, now: Now, edit db: State, seen:
     succeeds and db.saved_game(id) is some(closed) and not is_unsettled(closed)
   }
 
-  call_off(user, edit db, seen) catch _ { confirm(user, now, edit db, seen) }
+  call_off(user, edit db, seen) catch _ { confirm(user, edit db, edit tx, seen) }
 }

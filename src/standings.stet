@@ -19,6 +19,7 @@ pub data Standing {
   start: Int,
   place: Int? = none,  // Equal starts share a place, and someone who hasn't played has none.
   outcomes: List<Outcome> = [],
+  first_confirmation_id: Text = "",
   turn_count: Int = 0,
   points: Int = 0,
   best_turn: Int = 0,
@@ -149,6 +150,7 @@ fn count_games(edit players: Map<Text, Standing>, games: [(Text, Game)]) {
 fn Standing.count_game(edit self, number: Int, game: Game, side: Side) {
   :confirmed(confirmation) = game.stage else panic("only confirmed games are counted")
   next_start = confirmation.next_starts.get(side)
+  if @outcomes.is_empty() { @first_confirmation_id = confirmation.id }
   @outcomes.push(Outcome { number, has_won: game.leg.winner() == side, next_start })
   for turn in game.leg.turns {
     if turn.side != side { continue }

@@ -134,11 +134,11 @@ pub fn State.add_game(edit self, id: Str, take game: Game) { @games.insert(id, g
 pub fn State.put_game(edit self, id: Str, take game: Game) { @games.put(id, game) }
 
 // This is the only code that writes a start.
-pub fn State.confirm_game(edit self, viewer: Viewer, id: Str, winner: Side, at: Moment) {
+pub fn State.confirm_game(edit self, viewer: Viewer, id: Str, winner: Side, edit tx: Tx) {
   var game = @game(viewer, id)
   next_starts = @next_starts(viewer, game, winner)
   @starts.put((game.season, game.players.home), MovedStart { start: next_starts.home, game_id: id })
   @starts.put((game.season, game.players.away), MovedStart { start: next_starts.away, game_id: id })
-  game.move_to(:confirmed(Confirmation { by: viewer.id, at, next_starts }))
+  game.move_to(:confirmed(Confirmation { by: viewer.id, at: tx.now, next_starts, id: tx.new_id() }))
   @games.put(id, game)
 }

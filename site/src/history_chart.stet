@@ -5,10 +5,17 @@ import ../../src/standings { Standing, Standings }
 pub view HistoryChart(standings: Standings) {
   var picked: Text? = none
 
-  // In this order, a player keeps their color when their place changes.
+  // A new line comes last in this order, so the others keep their colors and dashes. A game's
+  // number orders those whose confirmations have no ids.
   live players = standings.players
     .filter(player => player.place is not none)
-    .sorted_by(player => (player.outcomes.first()?.number else 0, player.player_id[..]))
+    .sorted_by(
+      player => (
+        player.first_confirmation_id[..],
+        player.outcomes.first()?.number else 0,
+        player.player_id[..],
+      )
+    )
   live scale = Scale(standings)
 
   if standings.game_count == 0 { return }

@@ -33,6 +33,18 @@ test "a long name leaves room for the league table's figures, which scroll behin
   })
 }
 
+test "a phone shows all of the league table's figures, with none off to the side" {
+  set_time_limit(2m)
+  play(() => {
+    landlord = open_season()
+    beat(regular("Ann"), regular("Bo"))
+    tab = on_phone(landlord, "/seasons/1")
+    cells = css("tbody tr:first-child td")
+    expect tab.texts(cells) == ["Ann", "1", "131", "1", "1", "0", "101.0", "101"]
+    expect tab.bounding_boxes(cells).count(cell => cell.x + cell.width <= F64(phone_width)) == 8
+  })
+}
+
 test "every screen fits a phone, with the widest names that are allowed" {
   set_time_limit(5m)
   play(() => {

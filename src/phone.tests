@@ -45,6 +45,30 @@ test "a phone shows all of the league table's figures, with none off to the side
   })
 }
 
+// These run from a small phone, through one that's on its side, to a laptop.
+const widths = [320, phone_width, 600, 660, 740, 768, 900, 1280]
+
+test "no table hides a column at any width, even with the widest names" {
+  set_time_limit(5m)
+  play(() => {
+    landlord = open_season()
+    beat(regular_called("ann", "W".repeat(30)), regular_called("bo", "M".repeat(30)))
+    var cut_off = List<Text>()
+    for address in ["/seasons/1", "/seasons/1?show=results"] {
+      tab = landlord.open_tab(address)
+      for width in widths {
+        tab.resize(width, 740)
+        card = tab.bounding_box(css(".card:has(table)"))
+        edge = tab.bounding_boxes(css("tbody td")).map(cell => cell.x + cell.width).max()
+          else panic("it has no cells")
+        if edge > card.x + card.width { cut_off.push("{address} at {width}") }
+      }
+    }
+
+    expect cut_off == []
+  })
+}
+
 test "every screen fits a phone, with the widest names that are allowed" {
   set_time_limit(5m)
   play(() => {

@@ -23,16 +23,6 @@ fn regular_called(account_name: UserName, name: UserName) -> TestClient {
   person
 }
 
-test "a long name leaves room for the league table's figures, which scroll behind it" {
-  set_time_limit(2m)
-  play(() => {
-    landlord = open_season()
-    beat(regular_called("ann", "Annabel Cholmondeley Warburton"), regular("Bo"))
-    names = on_phone(landlord, "/seasons/1").bounding_box(css("thead th:first-child"))
-    expect names.width <= F64(phone_width) * 0.4
-  })
-}
-
 test "a phone shows all of the league table's figures, with none off to the side" {
   set_time_limit(2m)
   play(() => {
@@ -46,7 +36,7 @@ test "a phone shows all of the league table's figures, with none off to the side
 }
 
 // These run from a small phone, through one that's on its side, to a laptop.
-const widths = [320, phone_width, 600, 660, 740, 768, 900, 1280]
+const widths = [320, phone_width, 600, 660, 740, 768, 769, 900, 1280]
 
 test "no table hides a column at any width, even with the widest names" {
   set_time_limit(5m)

@@ -51,7 +51,7 @@ pub view LeagueTable(players: List<Standing>) {
   live rows = players.map(player => LeagueRow(player))
   live league = data_table.table(@rows, row => row.id, @columns, default_sort: "place")
 
-  <data_table.Table table={@league} label="League table" cards={false} class="pin-first">
+  <data_table.Table table={@league} label="League table" class="league">
     view cell(row, field) {
       match (field, row.average) {
         ("name", _) => <span class="player">{row.name}</span>
@@ -78,7 +78,8 @@ pub view ResultsTable(results: List<GameResult>) {
   <DataTable table={@listed} label="Results" empty="No games have been confirmed.">
     view cell(game, field) {
       match field {
-        "winner" => <a class="row-link" href="/games/{game.id}">{game.winner}</a>
+        "winner" => <a class="row-link player" href="/games/{game.id}">{game.winner}</a>
+        "loser" => <span class="player">{game.loser}</span>
         else => "{@listed.cell_text(game, field)}"
       }
     }

@@ -1,4 +1,5 @@
-// The screens on a small phone. These run in Chromium, since they measure the layout.
+// The screens on a small phone, and at other widths. These run in Chromium, since they measure the
+// layout.
 import calls { Edit }
 import test_tabs { BrowserTab, css }
 import server/scenarios { TestClient }
@@ -81,5 +82,13 @@ test "every screen fits a phone, with the widest names that are allowed" {
     }
 
     expect too_wide == []
+  })
+}
+
+test "the two cards on the landlord's season screen line up" {
+  set_time_limit(2m)
+  play(() => {
+    cards = open_season().open_tab("/landlord").bounding_boxes(css("main .card"))
+    expect cards.size == 2 and (cards[0].x, cards[0].width) == (cards[1].x, cards[1].width)
   })
 }

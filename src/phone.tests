@@ -37,7 +37,7 @@ test "a phone shows all of the league table's figures, with none off to the side
 }
 
 // These run from a small phone, through one that's on its side, to a laptop.
-const widths = [320, phone_width, 600, 660, 740, 768, 769, 900, 1280]
+const widths = [320, phone_width, 560, 600, 660, 740, 768, 769, 900, 1280]
 
 test "no table hides a column at any width, even with the widest names" {
   set_time_limit(5m)
@@ -90,5 +90,26 @@ test "the two cards on the landlord's season screen line up" {
   play(() => {
     cards = open_season().open_tab("/landlord").bounding_boxes(css("main .card"))
     expect cards.size == 2 and (cards[0].x, cards[0].width) == (cards[1].x, cards[1].width)
+  })
+}
+
+test "cards that are one above another are the same width, on every screen that has several" {
+  set_time_limit(5m)
+  play(() => {
+    landlord = open_season()
+    beat(regular("Ann"), regular("Bo"))
+    var ragged = List<Text>()
+    for address in ["/", "/seasons/1", "/landlord", "/people", "/account"] {
+      tab = landlord.open_tab(address)
+      for width in widths {
+        tab.resize(width, 740)
+        cards = tab.bounding_boxes(css("main .card"))
+        if cards.any(a => cards.any(b => a.x == b.x and a.width != b.width)) {
+          ragged.push("{address} at {width}")
+        }
+      }
+    }
+
+    expect ragged == []
   })
 }

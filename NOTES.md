@@ -1,9 +1,7 @@
 # Notes
 
 ## Open questions
-The brief leaves these open. Each says what the app does for now.
-
-- **Should the landlord be able to change someone's name?** They can't. A stranger who joins holds their name for good, even once barred, and can find out which names are taken. A look-alike letter, such as a Cyrillic A, still makes a different name.
+None.
 
 ## Rules that must always hold
 
@@ -15,6 +13,7 @@ The brief leaves these open. Each says what the app does for now.
 - A landlord can close any open game, by confirming it or calling it off, so a season can always be ended.
 - Only a landlord sees email addresses.
 - Nobody takes a name that differs from another only in capitals, spacing or invisible characters.
+- Anyone can change their own name. Only a landlord changes someone else's, and doing so changes nothing else.
 
 ### Games
 - A game begins from each player's current start, and only once the person challenged has accepted.
@@ -45,6 +44,9 @@ The brief leaves these open. Each says what the app does for now.
 - Turns and challenges have no limit. The landlord can bar whoever abuses that.
 - A player's name has to have something visible in it, and no character that controls how text is drawn.
 - A look-alike letter, such as a Cyrillic A, makes a different name. A newcomer may learn that a name is taken.
+- A landlord can rename anyone under People, even another landlord, a newcomer, or someone who's invited or barred. The usual rules for names apply.
+- That edit is refused if the name is no longer the one that the landlord began from.
+- An old name is free at once, and every screen shows the new one, in ended seasons too.
 - Everyone begins each season on its opening start. That can be corrected until the season's first challenge.
 - Only someone who has played a confirmed game in a season can lead it or win it.
 - A game moves starts by the limits that apply when it's confirmed, even if they've only just changed.

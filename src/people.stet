@@ -3,13 +3,15 @@
 //
 // Nothing here sets a password or an address, since whoever can do that can sign in as anyone, and
 // read what's private to them. People choose their own passwords, by a link that's mailed to them.
+import calls { Edit }
 import server/backend { After, Staff, Tx }
 import server/members
 import server/password_reset
 import ./account { UserName }
 import ./account_mail
+import ./names
 import ./roles { Role }
-import ./state { database, State }
+import ./state { database, Player, State }
 
 // If the role went to whoever joined first, a stranger could take over a new server. If no landlord
 // can sign in, a new ADMIN_EMAIL adds another, who can then bar the old ones.
@@ -72,6 +74,30 @@ export mutation withdraw(staff: Staff, edit db: State, edit tx: Tx, id: Text) {
   members.withdraw_invitation(edit tx, id, members.as_staff(staff), database)
   db.remove_player(id)
 }
+
+// This takes no Tx, so it can't reach the account, which has their role and any bar.
+export mutation rename(staff: Staff, edit db: State, id: Text, name: Edit<UserName>) -> UserName {
+  // `over` refuses an edit that began from a name which has since changed.
+  claim succeeds
+    == ((old db).saved_player(id) is some(was)
+      and name.over(was.name, message: renamed_meanwhile) returns asked
+      and names.check_readable(asked) returns _
+      and (old db).is_free_for(id, asked))
+  claim if succeeds {
+    (old db).saved_player(id) is some(was)
+      and name.over(was.name, message: renamed_meanwhile) returns asked
+      and result == asked
+      and db.saved_player(id) == Player { ..was, name: asked }
+  }
+
+  claim db.keeps_all_but_player(old db, id)
+
+  chosen = name.over(db.player(staff, id).name, message: renamed_meanwhile)
+  db.set_name(id, chosen)
+  chosen
+}
+
+const renamed_meanwhile = "Their name has changed since you began, so this wasn't saved."
 
 export mutation set_role(staff: Staff, edit db: State, edit tx: Tx, id: Text, role: Role) {
   members.set_role(edit tx, id, role.rank(), members.as_staff(staff), database)

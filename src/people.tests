@@ -1,3 +1,4 @@
+import tasks
 import test_tabs { open_tab }
 import server/scenarios { TestClient, anonymous, becomes_true, checkpoint, wait }
 import ./account { joined, mailed_code, signed_in }
@@ -87,5 +88,87 @@ test "a landlord can bar another, even the first, but not themselves" with scena
     ann.send(Server.people.set_disabled(id_of(ann, "landlord"), true))
     expect first.send(Server.people.list()) fails e and e.kind is :signed_out
     expect ann.send(Server.people.set_disabled(ann_id, true)) fails e and e.kind is :forbidden
+  })
+}
+
+// ## Renaming
+
+const taken = "Someone here already goes by that name. Try a nickname."
+
+// Returns what the caller is told, or "" if the name is saved.
+fn try_renaming(caller: TestClient, id: Str, from: UserName, to: UserName) -> Text {
+  _ = caller.send(Server.people.rename(id, Edit.of(from, to))) catch error { return error.message }
+  ""
+}
+
+test "a landlord renames anyone, and the list of people is otherwise as it was" with scenarios {
+  play(() => {
+    (landlord, _, _, _) =
+      (signed_in("landlord"), invited("regular"), invited("deputy", :landlord), joined("newcomer"))
+    landlord.send(Server.people.invite("invited", "invited@example.com", :regular))
+    landlord.send(Server.people.set_disabled(invited("barred").1, true))
+    (before, name) = (
+      landlord.send(Server.people.list()),
+      each("regular", "deputy", "newcomer", "invited", "barred"),
+    )
+
+    expect try_renaming(landlord, id_of(landlord, name), name, "Zed") == ""
+    expect landlord.send(Server.people.list()) == before.map(person => if person.name == name {
+      Person { ..person, name: "Zed" }
+    } else {
+      person
+    })
+
+    expect names_on_board(landlord).has("Zed") == (name is "regular" | "deputy" | "invited")
+  })
+}
+
+test "only a landlord renames someone else, and only someone who's there" with scenarios {
+  play(() => {
+    (landlord, (ann, _), dave) = (signed_in("landlord"), invited("Ann"), joined("Dave"))
+    renaming = Server.people.rename(invited("Bo").1, Edit.of("Bo", "Stranger"))
+    for caller in [ann, dave] {
+      expect caller.send(renaming) fails e and e.kind is :forbidden
+    }
+
+    landlord.send(Server.people.invite("Cy", "cy@example.com", :regular))
+    cy_id = id_of(landlord, "Cy")
+    landlord.send(Server.people.withdraw(cy_id))
+    expect try_renaming(landlord, cy_id, "Someone who left", "Cy") == "There's no such person."
+  })
+}
+
+test "if a landlord and a name's owner change it at once, one of them is refused" with scenarios {
+  play(() => {
+    (landlord, (ann, ann_id)) = (signed_in("landlord"), invited("Ann"))
+    (landlords, anns) = simulate(
+      only: [],
+      () => tasks.all(
+        () => try_renaming(landlord, ann_id, "Ann", "Big Ann"),
+        () => ann.post_call(Server.account.rename(Edit.of("Ann", "Annie"))),
+      ),
+    )
+
+    name = ann.send(Server.account.me()).name
+    if landlords == "" {
+      expect anns.contains("changed_elsewhere") and name == "Big Ann"
+    } else {
+      expect landlords == renamed_meanwhile and anns.status() == 200 and name == "Annie"
+    }
+  })
+}
+
+test "if two people are given the same name at once, only one gets it" with scenarios {
+  play(() => {
+    (landlord, (mo, _)) = (signed_in("landlord"), invited("Mo", :landlord))
+    (ann_id, bo_id) = (invited("Ann").1, invited("Bo").1)
+    (first, second) = simulate(
+      only: [],
+      () => tasks.all(
+        () => try_renaming(landlord, ann_id, "Ann", "Ace"),
+        () => try_renaming(mo, bo_id, "Bo", "ACE"),
+      ),
+    )
+    expect [first, second].sorted() == ["", taken]
   })
 }

@@ -2,6 +2,7 @@
 // round access.stet. Nor does it call that file, whose slips the claims would then share.
 part of state
 
+pub spec fn State.saved_player(self, id: Text) -> Player? { @players.row(id) }
 pub spec fn State.saved_season(self, number: Int) -> Season? { @seasons.row(number) }
 pub spec fn State.saved_game(self, id: Text) -> Game? { @games.row(id) }
 pub spec fn State.latest_season(self) -> Int { @seasons.size() }
@@ -17,6 +18,11 @@ pub spec fn State.saved_start(self, season: Int, player_id: Text) -> Start? {
 
 pub spec fn State.goes_by(self, player_id: Text, name: Text) -> Bool {
   name == (@players.row(player_id)?.name else "Someone who left")
+}
+
+// Whether nobody else has a name that counts as the same.
+pub spec fn State.is_free_for(self, player_id: Text, name: Text) -> Bool {
+  @players.rows_with(it => it.name, names.key_of(name)).without(player_id).size() == 0
 }
 
 pub spec fn State.is_on_board(self, player_id: Text) -> Bool {
@@ -45,6 +51,11 @@ pub spec fn State.has_unsettled_game(self, season: Int) -> Bool {
 
 pub spec fn State.keeps_other_games(self, was: State, id: Text) -> Bool {
   every other: Text { other == id or @games.row(other) == was.games.row(other) }
+}
+
+pub spec fn State.keeps_all_but_player(self, was: State, id: Text) -> Bool {
+  identical(self, State { ..was, players: @players })
+    and every other: Text { other == id or @players.row(other) == was.players.row(other) }
 }
 
 pub spec fn is_let_in(user: User) -> Bool { user.role >= Role.regular.rank() }

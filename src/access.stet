@@ -35,7 +35,7 @@ pub fn State.own_game_id(self, user: User) -> Text? {
 // ## Players
 
 pub fn State.name_of(self, _viewer: Viewer, id: Str) -> Text { @player_name(id) }
-pub fn State.name_on_account(self, _landlord: Staff, id: Str) -> Text { @player_name(id) }
+pub fn State.name_on_account(self, _landlord: Staff, id: Str) -> UserName { @player_name(id) }
 
 pub fn State.player(self, _landlord: Staff, id: Str) -> Player {
   @players.get(id) else fail calls.not_found("There's no such person.")

@@ -30,7 +30,7 @@ pub fn add_first_landlord() {
 
 pub data Person {
   key id: Text,
-  name: Text,
+  name: UserName,
   email: Text,
   role: Role,
   is_invited: Bool,
@@ -97,7 +97,7 @@ export mutation rename(staff: Staff, edit db: State, id: Text, name: Edit<UserNa
   chosen
 }
 
-const renamed_meanwhile = "Their name has changed since you began, so this wasn't saved."
+const renamed_meanwhile = "Their name has changed since you began. Cancel, and begin again."
 
 export mutation set_role(staff: Staff, edit db: State, edit tx: Tx, id: Text, role: Role) {
   members.set_role(edit tx, id, role.rank(), members.as_staff(staff), database)

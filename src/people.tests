@@ -1,12 +1,15 @@
 import tasks
-import test_tabs { open_tab }
+import test_tabs { BrowserTab, css, open_tab }
 import server/scenarios { TestClient, anonymous, becomes_true, checkpoint, wait }
 import ./account { joined, mailed_code, signed_in }
 import ./board
+import ./helpers { game_after, open_season }
 import ./main { play }
+import ./moves
 import ./people
 import ./reset
 import ./roles { Role }
+import ./seasons
 
 // Returns someone whom the landlord has invited, and their account's id.
 pub fn invited(name: Str, role: Role = :regular) -> (TestClient, Text) {
@@ -170,5 +173,91 @@ test "if two people are given the same name at once, only one gets it" with scen
       ),
     )
     expect [first, second].sorted() == ["", taken]
+  })
+}
+
+fn begin_renaming(office: BrowserTab, name: Str) {
+  office.click("More for {name}")
+  office.click("Rename")
+}
+
+fn save_name(office: BrowserTab, name: Str) {
+  office.type("New name", name)
+  office.click("Save name")
+}
+
+fn badges_of(office: BrowserTab, name: Str) -> List<Text> {
+  office.texts(css("li:has([aria-label='More for {name}']) .badge"))
+}
+
+test "renaming a barred stranger frees their name, by the usual rules" with scenarios, test_tabs {
+  play(() => {
+    ((lee, _), _) = (invited("Lee", :landlord), joined("Dave"))
+    lee.send(Server.people.set_disabled(id_of(lee, "Dave"), true))
+    office = lee.open_tab("/people")
+    begin_renaming(office, "Dave")
+    save_name(office, "Stranger")
+    expect badges_of(office, "Stranger") == ["Barred"]
+
+    office.type("Their name", "Dave")
+    office.type("Their email", "real-dave@example.com")
+    office.click("Invite")
+    expect badges_of(office, "Dave") == ["Invited"]
+
+    begin_renaming(office, "Stranger")
+    (name, reason) = each(
+      (Text("DAVE"), taken),
+      (Text(" "), "Enter a name of up to 30 characters."),
+      ("x".repeat(31), "Enter a name of up to 30 characters."),
+      (Text("Ed\u{202e}"), "That name has hidden characters. Type it again."),
+    )
+    save_name(office, name)
+    expect office.has_text(css("dialog form"), reason)
+    office.click("Cancel")
+    expect office.is_visible("More for Stranger")
+  })
+}
+
+test "an edit is refused if the name has changed since it began" with scenarios, test_tabs {
+  play(() => {
+    (office, (ann, _)) = (invited("Lee", :landlord).0.open_tab("/people"), invited("Ann"))
+    wait(2s)
+    begin_renaming(office, "Ann")
+    if each(true, false) { office.type("New name", "Big") }
+    _ = ann.send(Server.account.rename(Edit.of("Ann", "Annie")))
+    wait(each(0s, 5s))  // The list behind the dialog may or may not have caught up.
+    for _ in 0..2 {
+      save_name(office, "Big Ann")
+      expect office.is_visible(renamed_meanwhile) and ann.send(Server.account.me()).name == "Annie"
+    }
+
+    office.click("Cancel")
+    begin_renaming(office, "Annie")
+    expect office.value("New name") == "Annie"
+    save_name(office, "Big Ann")
+    expect ann.send(Server.account.me()).name == "Big Ann" and not office.is_visible("New name")
+  })
+}
+
+test "every screen shows a new name, in an ended season too" with scenarios, test_tabs {
+  play(() => {
+    (landlord, (ann, ann_id), (bo, _)) = (open_season(), invited("Ann"), invited("Bo"))
+    fixture = game_after(ann, bo, [101])
+    bo.send(Server.moves.confirm(fixture.seen()))
+    landlord.send(Server.seasons.end(1))
+    tab = ann.open_tab("/")
+    expect try_renaming(landlord, ann_id, "Ann", "Big Ann") == ""
+
+    expect becomes_true(2s, () => tab.texts(css(".plaque")) == ["Champion Big Ann on 131"])
+    expect tab.texts(css(".rung")) == ["1 Big Ann 131 W", "2 Bo 86 L"]
+    expect tab.texts(css(".legend button")) == ["Big Ann", "Bo"]
+    expect tab.has_text(css(".shell > header"), "Big Ann")
+    tab.visit("/seasons")
+    expect tab.texts(css(".honors b")) == ["Big Ann, 131"]
+    tab.visit("/seasons/1")
+    expect tab.texts(css(".player")) == ["Big Ann", "Bo"]
+    tab.click("Results")
+    tab.click(css(".row-link", text: "Big Ann"))
+    expect tab.title() == "Big Ann v Bo"
   })
 }

@@ -8,9 +8,10 @@ import ./account { signed_in }
 import ./board
 import ./games
 import ./handicap { Limits }
-import ./helpers { beat, game_after, regular }
+import ./helpers { beat, game_after, id_of, regular }
 import ./main { play }
 import ./moves
+import ./people
 import ./seasons { Terms }
 
 with scenarios
@@ -37,7 +38,7 @@ test "no generated request breaks a rule between seasons" (seed: Seed) {
 }
 
 // This is called once or twice on a server. The search replays its requests afterward, so it leaves
-// the players free, and the limits and starts as they began.
+// the players free, and the names, limits and starts as they began.
 fn set_up_season(name: Str) -> Customer {
   (landlord, player, rival) = (signed_in("landlord"), regular(name), regular("rival-{name}"))
   end_any_season(landlord)
@@ -48,6 +49,10 @@ fn set_up_season(name: Str) -> Customer {
   tighter = Terms { name, limits: Limits { ..tiny_limits, shortest: 2, longest: 2 } }
   _ = landlord.send(Server.seasons.change(number, Edit.of(terms, tighter)))
   _ = landlord.send(Server.seasons.change(number, Edit.of(tighter, terms)))
+
+  nickname = "big-{name}"
+  _ = landlord.send(Server.people.rename(id_of(player), Edit.of(name, nickname)))
+  _ = landlord.send(Server.people.rename(id_of(player), Edit.of(nickname, name)))
 
   abandoned = game_after(player, rival, [2])
   player.send(Server.moves.take_back(abandoned.seen()))

@@ -23,11 +23,15 @@ view PeopleScreen() at "/people" in Shell {
     </hgroup>
     <div class="columns">
       <ul class="list card wide">
-        for person in @waiting_first { <PersonRow person={person} on.rename={@renaming = person}/> }
+        for person in @waiting_first {
+          <PersonRow person={person} on.rename={@renaming = person}/>
+        }
       </ul>
       <InvitationForm/>
     </div>
-    if @renaming is some(person) { <RenameDialog person={person} on.close={@renaming = none}/> }
+    if @renaming is some(person) {
+      <RenameDialog person={person} on.close={@renaming = none}/>
+    }
   </main>
 }
 

@@ -21,7 +21,7 @@ None.
 - Players take turns, and each enters only their own.
 - Nobody goes below zero. A turn that would scores nothing, and play passes on.
 - The first player on exactly zero has won, and nobody throws after that.
-- A turn that's sent twice counts once.
+- A turn that's sent twice counts once, even if the copy names another double.
 - Only the latest turn can be taken back, by whoever threw it or a landlord who isn't playing. Nobody takes back their opponent's turn.
 - Once a turn has been followed by another, it's final, for a landlord too.
 - Only the loser or the landlord can confirm a game, and only once it's won.
@@ -30,17 +30,33 @@ None.
 - A request to call a game off lapses at the next turn or take-back.
 - A game that's confirmed or called off never changes.
 
+### Finishing
+- Whether each player needs a double is settled when the challenge is made, from their start and the season's finish. It never changes after that.
+- Whoever needs a double is never left on 1. A turn that would leave them there is a bust.
+- They win only by a turn that three darts can score, ending on the double that's recorded. Reaching zero any other way is a bust.
+- A total and its double are one turn, saved together and taken back together.
+- Every suggested way out would win the game for that player.
+
 ### Starts and seasons
 - A start changes only when that player's game is confirmed, and once for each game.
 - A win raises a start by the landlord's step, and a loss lowers it, as far as the limits allow.
 - Every start is within its season's limits, so new limits that would leave one outside are refused.
-- Only the landlord opens a season, sets its limits or ends it.
+- Only the landlord opens a season, sets its limits and its finish, or ends it.
 - One season runs at a time, and one that has ended never changes.
 - The champion is whoever has the longest start when the season ends. If several have it, they share the title.
 
 ## Other rules
 - A turn's total has to be one that three darts can score, so 179 is refused.
-- A game needn't end on a double, so a player may be left on 1.
+- A season finishes on any dart, on a double for everyone, or on a double for starts from a given one upward, which is from 2 to 9,999. A start of 1 never needs a double.
+- The first season suggests any dart, and a later one suggests the last season's finish. It can be changed mid-season.
+- Seasons and games that were saved before there were finishes go by any dart.
+- The doubles are D1 to D20, and the Bull, which scores 50. One is possible if at most two darts can score the rest of the total.
+- Someone who needs a double, and enters just what's left, says which possible double they hit, or "no double". If none is possible, as on 159, they aren't asked.
+- A turn is refused if that answer is missing, or if it names a double that's impossible or doesn't reach exactly zero. A "no double" that wasn't asked for makes no difference to the turn.
+- Someone who needs no double may be left on 1. Their turn is refused if it comes with any answer, even "no double".
+- The game's screen says why each bust was one, for a player who needs a double.
+- Their suggested way out ends on a double, in as few darts as possible. Among those it prefers to set up with singles and trebles, which don't include the 25, and then not to end on the Bull.
+- A best finish is a player's highest winning turn in that season's confirmed games, with or without a double.
 - Turns and challenges have no limit. The landlord can bar whoever abuses that.
 - A player's name has to have something visible in it, and no character that controls how text is drawn.
 - A look-alike letter, such as a Cyrillic A, makes a different name. A newcomer may learn that a name is taken.

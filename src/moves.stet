@@ -37,7 +37,8 @@ export mutation challenge(
     away: db.start(viewer, season, opponent_id),
   }
 
-  db.add_game(id, Game { season, players, began: tx.now, leg: Leg(starts, first) })
+  leg = Leg(starts, first, Pair { home: false, away: false })
+  db.add_game(id, Game { season, players, began: tx.now, leg })
   id
 }
 

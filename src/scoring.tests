@@ -1,5 +1,13 @@
-pub fn leg_after(home_start: Start, away_start: Start, totals: [Total]) -> Leg {
-  var leg = Leg(Pair { home: home_start, away: away_start }, :home)
+const neither = Pair { home: false, away: false }
+pub const only_home = Pair { home: true, away: false }
+
+pub fn leg_after(
+  home_start: Start,
+  away_start: Start,
+  totals: [Total],
+  needs_double: Pair<Bool> = neither,
+) -> Leg {
+  var leg = Leg(Pair { home: home_start, away: away_start }, :home, needs_double)
   for total in totals { leg.throw(total) }
   leg
 }
@@ -30,7 +38,7 @@ test "taking back a bust gives back the throw, and no points" {
 type Step = throw(Total) | finish | take_back
 
 test "a leg agrees with a chalker who writes down what's left after each turn" (steps: List<Step>) {
-  var leg = Leg(Pair { home: 201, away: 141 }, :away)
+  var leg = Leg(Pair { home: 201, away: 141 }, :away, neither)
   var chalk: List<(Int, Int)> = [(201, 141)]
   for step in steps {
     (home, away) = chalk[chalk.size - 1]
@@ -48,5 +56,59 @@ test "a leg agrees with a chalker who writes down what's left after each turn" (
 
     expect (leg.left(:home), leg.left(:away)) == chalk[chalk.size - 1]
     expect (leg.thrower() is :home) == (chalk.size % 2 == 0)
+  }
+}
+
+// ## Finishing on a double
+
+test "only a side that needs a double busts on one, or on zero without a double" {
+  leg = leg_after(101, 101, [each(100, 101), 100], only_home)
+  expect (leg.left(:home), leg.left(:away)) == (101, 1) and leg.thrower() is :home
+}
+
+test "a double wins, and is taken back with its total" {
+  before = leg_after(101, 101, [61, 0], only_home)
+  var leg = copy before
+  leg.throw(40, Double.bed(20))
+  expect leg.winner() == :home and leg.turns.last()?.double == Double.bed(20)
+  leg.take_back()
+  expect leg == before
+}
+
+// This throws every pair of darts before every double, and returns each total with its last dart.
+fn every_finish() -> Set<(Int, Double)> {
+  var darts: List<Int> = [0, 25, 50], last_darts: List<(Int, Double)> = [(50, :bull)]
+  for bed in 1..=20 {
+    darts += [bed, 2 * bed, 3 * bed]
+    last_darts.push((2 * bed, :bed(bed)))
+  }
+
+  var finishes = Set<(Int, Double)>()
+  for first in darts {
+    for second in darts {
+      for (last, double) in last_darts { finishes.add((first + second + last, double)) }
+    }
+  }
+
+  finishes
+}
+
+test "on every score, the answers that are accepted are those that real darts could give" {
+  finishes = every_finish()
+  for left in 2..=180 {
+    total = Total.of(left) else continue
+    (needing, spared) = (leg_after(left, 101, [], only_home), leg_after(left, 101, []))
+    for double in doubles.possible_doubles(50) {
+      answer = Answer.hit(double)
+      expect (needing.answer_refusal(total, answer) is none) == finishes.has((left, double))
+      expect leg_after(left + 2, 101, [], only_home).answer_refusal(total, answer) is not none
+      expect spared.answer_refusal(total, answer) is not none
+    }
+
+    is_asked = doubles.possible_doubles(50).any(double => finishes.has((left, double)))
+    expect (needing.answer_refusal(total, none) is not none) == is_asked
+    expect needing.answer_refusal(total, Answer.no_double) is none
+    expect spared.answer_refusal(total, none) is none
+    expect spared.answer_refusal(total, Answer.no_double) is not none
   }
 }

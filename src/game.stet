@@ -2,6 +2,7 @@
 import ../share/sides { Pair, Side }
 import ./scoring { Leg, Start, Turn }
 import ../share/darts { Total }
+import ../share/doubles { Double }
 
 // Ids sort confirmations into the order that they were made, even where their times tie or go back.
 // Those that were saved before there were ids have "".
@@ -57,11 +58,11 @@ pub fn Game.move_to(edit self, take stage: Stage) {
   @stage = stage
 }
 
-pub fn Game.throw(edit self, total: Total) {
+pub fn Game.throw(edit self, total: Total, double: Double? = none) {
   @revise()
 
   // allow(slow-guard): a leg has a few dozen turns.
-  @leg.throw(total)
+  @leg.throw(total, double)
 }
 
 pub fn Game.take_back(edit self) {

@@ -57,8 +57,33 @@ fn adds_own_turn(was: Game, now: Game, tx: Tx) -> Bool {
   now.leg.turns[..now.leg.turns.size - 1] == was.leg.turns
     and was.leg.winner() is none
     and added.side == was.leg.thrower()
-    and added.is_bust == (added.total > was.leg.left(added.side))
+    and is_scored_fairly(was, added)
     and is_by(was, added.side, tx)
+}
+
+fn is_scored_fairly(was: Game, turn: Turn) -> Bool {
+  after = was.leg.left(turn.side) - turn.total
+  if not was.leg.needs_double.get(turn.side) {
+    return turn.double is none and turn.is_bust == (after < 0)
+  }
+
+  if turn.double is none { turn.is_bust == (after < 2) } else { after == 0 and not turn.is_bust }
+}
+
+fn has_current_finish(after: State, game: Game) -> Bool {
+  finish = after.seasons.get(game.season)?.limits.finish else return false
+  game.leg.needs_double.home == finish.needs_double(game.leg.starts.home)
+    and game.leg.needs_double.away == finish.needs_double(game.leg.starts.away)
+}
+
+fn finishes_fairly(game: Game, side: Side) -> Bool {
+  if not game.leg.needs_double.get(side) or game.leg.left(side) > 1 { return true }
+  last = game.leg.turns.last() else return false
+  game.leg.left(side) == 0
+    and last.side == side
+    and not last.is_bust
+    and last.double is some(double)
+    and double.can_end(last.total)
 }
 
 fn takes_back_latest(was: Game, now: Game, tx: Tx) -> Bool {

@@ -1,10 +1,11 @@
 // What a game comes to when calls are repeated, late or simultaneous, or the server fails.
 import tasks
 import server/scenarios { kill, start }
+import ../share/doubles { Double }
 import ./handicap { Limits }
 import ./helpers {
-  challenged, change_limits, game_after, id_of, landlord_called, open_season, refusal, regular,
-  test_limits,
+  challenged, change_limits, double_limits, game_after, id_of, landlord_called, open_season,
+  refusal, regular, test_limits,
 }
 import ./main { play }
 import ./moves
@@ -82,6 +83,32 @@ test "if two copies of a turn come at once, one counts" {
     turn = Server.moves.throw(fixture.seen(), 26)
     replies = simulate(only: [], () => tasks.map_index(2, _ => refusal(ann, turn)))
     expect replies.sorted() == ["", moved_on] and fixture.left() == (75, 101)
+  })
+}
+
+test "if two copies of a turn name different doubles, the one that counts is recorded" {
+  play(() => {
+    (_, ann, bo) = (open_season(limits: double_limits), regular("Ann"), regular("Bo"))
+    fixture = game_after(ann, bo, [])
+    named = [Double.bed(20), Double.bull]
+    turns = named.map(double => Server.moves.throw(fixture.seen(), 101, :hit(double)))
+    replies = simulate(only: [], () => tasks.map_index(2, i => refusal(ann, turns[i])))
+    expect replies.sorted() == ["", moved_on]
+    expect fixture.details().latest?.double == named[if replies[0] == "" { 0 } else { 1 }]
+  })
+}
+
+test "if a challenge and a new finish come together, both players go by the same one" {
+  play(() => {
+    (landlord, ann, bo) = (open_season(), regular("Ann"), regular("Bo"))
+    (fixture, changing) = simulate(
+      only: [],
+      () => tasks.all(() => challenged(ann, bo), () => change_limits(landlord, double_limits)),
+    )
+
+    bo.send(Server.moves.accept(fixture.seen()))
+    expect [changing, fixture.try_throw(100), fixture.try_throw(100)] == ["", "", ""]
+    expect fixture.left() is (1, 1) | (101, 101)
   })
 }
 

@@ -1,10 +1,35 @@
-// How a result moves a start, and who that leaves as champion.
+// How a result moves a start, which starts need a double, and who ends up as champion.
 import ./scoring { Start }
 
 pub type Step = Int where 1 <= it <= 999, "Choose a step from 1 to 999."
 
+pub type DoubleStart = Int where 2 <= it <= 9_999, "Choose a start from 2 to 9,999."
+pub type Finish = any_dart | double_for_all | double_from(DoubleStart)
+
+pub fn Finish.needs_double(self, start: Start) -> Bool {
+  claim if self is :any_dart { not result }
+  claim if self is :double_for_all { result == (start != 1) }
+  claim if self is :double_from(shortest) { result == (start >= shortest) }
+
+  // Nobody is given a game that they could never win.
+  claim if result { start >= 2 }
+
+  match self {
+    :any_dart => false
+    :double_for_all => start > 1
+    :double_from(shortest) => start >= shortest
+  }
+}
+
 // What the landlord sets for a season.
-pub data Limits { shortest: Start, opening: Start, longest: Start, win_step: Step, loss_step: Step }
+pub data Limits {
+  shortest: Start,
+  opening: Start,
+  longest: Start,
+  win_step: Step,
+  loss_step: Step,
+  finish: Finish = :any_dart,
+}
   where shortest <= opening <= longest,
     "The opening start has to be between the shortest and the longest."
 

@@ -19,3 +19,10 @@ test "those with the longest start share the lead" {
   starts["cy"] = 331
   expect leaders(starts) == ["bo", "cy"]
 }
+
+test "a double is needed from the given start upward, and never from a start of 1" {
+  starts: List<Start> = [1, 2, 130, 131, 9_999]
+  expect starts.filter(start => Finish.any_dart.needs_double(start)) == []
+  expect starts.filter(start => Finish.double_for_all.needs_double(start)) == [2, 130, 131, 9_999]
+  expect starts.filter(start => Finish.double_from(131).needs_double(start)) == [131, 9_999]
+}

@@ -2,6 +2,7 @@
 import calls { Edit, ExportCall, Seen }
 import server/scenarios { TestClient }
 import ../share/darts { Total }
+import ../share/doubles { Answer }
 import ./account { signed_in }
 import ./game { Stamp }
 import ./games { Details }
@@ -19,10 +20,12 @@ pub const test_limits = Limits {
   loss_step: 15,
 }
 
+pub const double_limits = Limits { ..test_limits, finish: :double_for_all }
+
 // Returns the landlord, who has opened a season.
-pub fn open_season(name: Str = "Winter") -> TestClient {
+pub fn open_season(name: Str = "Winter", limits: Limits = test_limits) -> TestClient {
   landlord = signed_in("landlord")
-  landlord.send(Server.seasons.open(Terms { name, limits: test_limits }))
+  landlord.send(Server.seasons.open(Terms { name, limits }))
   landlord
 }
 
@@ -33,8 +36,8 @@ pub fn refusal(caller: TestClient, call: ExportCall<()>) -> Text {
 }
 
 // Edits the limits that `open_season` set. Returns why that's refused, or "" if it isn't.
-pub fn change_limits(landlord: TestClient, limits: Limits) -> Text {
-  typed = Edit.of(Terms { name: "Winter", limits: test_limits }, Terms { name: "Winter", limits })
+pub fn change_limits(landlord: TestClient, limits: Limits, was: Limits = test_limits) -> Text {
+  typed = Edit.of(Terms { name: "Winter", limits: was }, Terms { name: "Winter", limits })
   _ = landlord.send(Server.seasons.change(1, typed)) catch error { return error.message }
   ""
 }
@@ -66,6 +69,12 @@ pub fn beat(winner: TestClient, loser: TestClient) {
   fixture = game_after(winner, loser, [])
   winner.send(Server.moves.throw(fixture.seen(), fixture.left().0))
   loser.send(Server.moves.confirm(fixture.seen()))
+}
+
+// Sends a turn from whoever is to throw. Returns why that's refused, or "" if it isn't.
+pub fn Fixture.try_throw(self, total: Total, answer: Answer? = none) -> Text {
+  thrower = if @details().summary.thrower == :away { @away } else { @home }
+  refusal(thrower, Server.moves.throw(@seen(), total, answer))
 }
 
 pub fn Fixture.details(self) -> Details { @home.send(Server.games.details(@id)) }

@@ -5,6 +5,7 @@
 import calls { Seen }
 import server/backend { Tx, User }
 import ../share/darts { Total }
+import ../share/doubles { Answer }
 import ../share/sides { Pair, Side }
 import ./game { Game, Stamp }
 import ./games
@@ -37,7 +38,13 @@ export mutation challenge(
     away: db.start(viewer, season, opponent_id),
   }
 
-  leg = Leg(starts, first, Pair { home: false, away: false })
+  finish = db.season(viewer, season).limits.finish
+  needs_double = Pair {
+    home: finish.needs_double(starts.home),
+    away: finish.needs_double(starts.away),
+  }
+
+  leg = Leg(starts, first, needs_double)
   db.add_game(id, Game { season, players, began: tx.now, leg })
   id
 }
@@ -53,22 +60,32 @@ export mutation accept(user: User, edit db: State, seen: Seen<Stamp>) {
   db.put_game(seen.value.id, game)
 }
 
-export mutation throw(user: User, edit db: State, seen: Seen<Stamp>, total: Total) {
+export mutation throw(
+  user: User,
+  edit db: State,
+  seen: Seen<Stamp>,
+  total: Total,
+  answer: Answer? = none,
+) {
   spec id = seen.value.id
-  claim succeeds == (old db).is_fair_call(user, seen.value, :throw)
+  spec answer_fits = (old db).saved_game(id) is some(was) and was.leg.takes_answer(total, answer)
+  claim succeeds == ((old db).is_fair_call(user, seen.value, :throw) and answer_fits)
+  claim if fails { identical(db, old db) }
   claim db.keeps_other_games(old db, id)
 
-  // One turn is added, which is the caller's and has the total that they sent.
+  // One turn is added, which is the caller's and has the total and the double that they sent.
+  spec double = if answer is some(:hit(named)) { some(named) } else { none }
   claim if succeeds {
     (old db).saved_game(id) is some(was)
       and was.side_of(user.id) is some(side)
       and db.saved_game(id) is some(now)
       and now.leg.turns
-        == was.leg.turns + [Turn { side, total, is_bust: total > was.leg.left(side) }]
+        == was.leg.turns + [Turn { side, total, is_bust: was.leg.busts(total, double), double }]
   }
 
   var game = db.game_for(as_regular(user), seen, :throw)
-  game.throw(total)
+  if game.leg.answer_refusal(total, answer) is some(reason) { fail calls.invalid(reason) }
+  game.throw(total, answer?.double())
   db.put_game(seen.value.id, game)
 }
 
@@ -132,19 +149,22 @@ export mutation call_off(user: User, edit db: State, seen: Seen<Stamp>) {
 }
 
 // Nothing calls this. It's here to prove that once a turn is saved, a copy is refused however late
-// it comes. `later` is the saved data after each change in between. Those may be any changes that
-// keep one of the rules in rules.stet, so this covers a take-back, and mutations yet to be written.
+// it comes, and whatever double it names. `later` is the saved data after each change in between.
+// Those may be any changes that keep one of the rules in rules.stet, so this covers a take-back,
+// and mutations yet to be written.
 pub fn a_turn_sent_twice_counts_once(
   user: User,
   edit db: State,
   seen: Seen<Stamp>,
   total: Total,
+  answer: Answer?,
+  second_answer: Answer?,
   later: [State],
 ) -> ProofOnly<Bool> {
   claim result
 
   id = seen.value.id
-  throw(user, edit db, seen, total) catch _ { return proof_only(true) }
+  throw(user, edit db, seen, total, answer) catch _ { return proof_only(true) }
   spec var kept_rule = true
   for next in later {
     invariant if kept_rule {
@@ -155,7 +175,7 @@ pub fn a_turn_sent_twice_counts_once(
     db = copy next
   }
 
-  throw(user, edit db, seen, total) catch _ { return proof_only(true) }
+  throw(user, edit db, seen, total, second_answer) catch _ { return proof_only(true) }
   proof_only(not kept_rule)
 }
 

@@ -2,7 +2,8 @@
 import server/scenarios
 import ./account { joined }
 import ./helpers {
-  beat, challenged, game_after, id_of, landlord_called, open_season, refusal, regular,
+  beat, challenged, change_limits, double_limits, game_after, id_of, landlord_called, open_season,
+  refusal, regular, test_limits,
 }
 import ./main { play }
 
@@ -223,5 +224,67 @@ test "a landlord has every power in another landlord's game, unless they're play
     expect refusal(lee, Server.moves.call_off(seen)) == has_lost
     mo.send(Server.moves.confirm(seen))
     expect challenged(mo, lee).left() == (131, 86)
+  })
+}
+
+// ## Finishing on a double
+
+test "an impossible, missing or early double is refused, and changes nothing" {
+  play(() => {
+    (_, ann, bo) = (open_season(limits: double_limits), regular("Ann"), regular("Bo"))
+    first = game_after(ann, bo, [])
+    expect first.try_throw(101, :hit(:bed(20))) == ""
+    bo.send(Server.moves.confirm(first.seen()))
+
+    fixture = game_after(ann, bo, [])
+    before = fixture.details()
+    expect fixture.try_throw(131, :hit(:bed(1))) == "Three darts can't score 131 and end on D1."
+    expect fixture.try_throw(131)
+      == "Say which double your last dart hit, or that there was no double."
+    expect fixture.try_throw(each(60, 130, 140), :hit(:bed(20)))
+      == "Only a turn that reaches exactly zero can have a double."
+    for bed in [0, 21, 25] {
+      seen = "\{\"id\":\"{fixture.id}\",\"revision\":1}"
+      body = "\{\"seen\":{seen},\"total\":131,\"answer\":\{\"hit\":\{\"bed\":{bed}}}}"
+      expect ann.post("/_calls/moves/throw", body)
+        .contains("The doubles are D1 to D20, and the Bull.")
+    }
+
+    expect fixture.details() == before
+    expect before.summary.thrower == :home and fixture.left() == (131, 86)
+    expect fixture.try_throw(131, :hit(:bed(16))) == "" and fixture.left() == (0, 86)
+  })
+}
+
+test "a new finish applies to later challenges, and to no game that's open" {
+  play(() => {
+    (lee, ann, bo) = (open_season(), regular("Ann"), regular("Bo"))
+    earlier = challenged(ann, bo)
+    expect change_limits(lee, double_limits) == ""
+    bo.send(Server.moves.accept(earlier.seen()))
+    later = game_after(regular("Cy"), regular("Di"), [100])
+    expect earlier.try_throw(100) == ""
+    expect earlier.left() == (1, 101) and later.left() == (101, 101)
+
+    expect change_limits(lee, test_limits, was: double_limits) == ""
+    expect later.try_throw(100) == "" and later.left() == (101, 101)
+    expect later.details().chalk.away.map(line => (line.total, line.is_bust)) == [(100, true)]
+  })
+}
+
+test "a copy of a winning turn counts for nothing, even if it names another double" {
+  play(() => {
+    (_, ann, bo) = (open_season(limits: double_limits), regular("Ann"), regular("Bo"))
+    fixture = game_after(ann, bo, [])
+    seen = fixture.seen()
+    turn = Server.moves.throw(seen, 101, :hit(:bed(20)))
+    ann.send(turn)
+    expect refusal(ann, Server.moves.throw(seen, 101, :hit(:bull)))
+      .starts_with("The game had moved on")
+    expect fixture.details().latest?.double == :bed(20)
+
+    ann.send(Server.moves.take_back(fixture.seen()))
+    expect refusal(ann, turn).starts_with("The game had moved on")
+    expect fixture.details().latest is none and fixture.left() == (101, 101)
   })
 }

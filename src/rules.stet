@@ -95,6 +95,17 @@ pub State is saved_state.Stored {
     )
     proved require kept_current
 
+    kept_finish = tx.keeps_rule(
+      "who needs a double is settled at the challenge, and never changes",
+      all_new_games(before, after, game => has_current_finish(after, game))
+        and all_edited_games(
+          before,
+          after,
+          (was, now) => now.leg.needs_double == was.leg.needs_double,
+        ),
+    )
+    proved require kept_finish
+
     kept_starts = tx.keeps_rule(
       "a start changes only when that player's game is confirmed",
       starts_wait_for_confirmation(before, after) and openings_stay_fixed(before, after),
@@ -123,6 +134,15 @@ pub State is saved_state.Stored {
       }),
     )
     proved require kept_ending
+
+    kept_doubles = checks.keeps_rule(
+      "whoever needs a double is never left on 1, and wins only on the double that's recorded",
+      after.games.all_changes(before.games, (_, _, now) => {
+        game = now else return true
+        finishes_fairly(game, :home) and finishes_fairly(game, :away)
+      }),
+    )
+    proved require kept_doubles
   }
 }
 

@@ -2,7 +2,8 @@ import test_tabs { css }
 import server/scenarios { TestClient }
 import ./account { signed_in }
 import ./helpers {
-  beat, challenged, change_limits, game_after, open_season, refusal, regular, test_limits,
+  beat, challenged, change_limits, double_limits, game_after, open_season, refusal, regular,
+  test_limits,
 }
 import ./main { play }
 import ./moves
@@ -53,6 +54,25 @@ test "a regular can't open, change or end a season" {
     change = Server.seasons.change(1, Edit.of(winter(), winter(handicap.usual_limits)))
     expect ann.send(change) fails e and e.kind is :forbidden
     expect refusal(ann, Server.seasons.end(1)) == "Only the landlord can do that."
+  })
+}
+
+test "only a landlord changes the finish, and a double is needed from 2 to 9,999" {
+  play(() => {
+    lee = open_season()
+    expect change_limits(regular("Ann"), double_limits) == "Only the landlord can do that."
+    start = each(1, 2, 9_999, 10_000)
+    limits = `"shortest":81,"opening":101,"longest":151,"win_step":30,"loss_step":15`
+    was = "\{\"name\":\"Winter\",\"limits\":\{{limits}}}"
+    now = was.replace("}}", ",\"finish\":\{\"double_from\":{start}}}}")
+    body = "\{\"number\":1,\"typed\":\{\"was\":{was},\"now\":{now}}}"
+    reply = lee.post("/_calls/seasons/change", body)
+    finish = lee.send(Server.seasons.plan()).terms.limits.finish
+    if start is 2 | 9_999 {
+      expect reply.status() == 200 and finish == :double_from(start)
+    } else {
+      expect reply.contains("Choose a start from 2 to 9,999.") and finish is :any_dart
+    }
   })
 }
 

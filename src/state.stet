@@ -14,7 +14,7 @@ import ./handicap { Limits }
 import ./names
 import ./referee { Action, Asker }
 import ./roles { Role }
-import ./scoring { Start }
+import ./scoring { Start, Turn }
 
 // A form shows the message that follows each `where`.
 pub type UserName = Text

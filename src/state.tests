@@ -2,8 +2,9 @@
 // would notice if a rule were weakened or removed.
 
 import ../share/darts { Total }
+import ../share/doubles { Double }
 import ./game { Stage }
-import ./scoring { leg_after, Turn }
+import ./scoring { leg_after, only_home }
 
 // Ann, Bo and Cy are regulars.
 fn pub_with_regulars() -> State {
@@ -225,7 +226,7 @@ test "nobody throws twice running, or after a win" {
   expect not pub_after([180, 0, 121]).allows_turn("bo", bos_turn)
 }
 
-test "a turn is bust only if it would go below zero" {
+test "with no double needed, a turn is bust only if it would go below zero" {
   total: Total = each(120, 121, 122)
   expect pub_after([180, 0]).allows_turn("ann", Turn { side: :home, total, is_bust: true })
     == (total == 122)
@@ -355,6 +356,50 @@ test "a season doesn't end while a game is open" {
   expect not pub_after([], each(Stage.challenged, Stage.playing))
     .allows("lou", db => db.end_winter())
   expect pub_after([], :called_off("bo")).allows("lou", db => db.end_winter())
+}
+
+// ## Finishing
+
+// Ann needs a double, and is to throw with 121 left.
+fn pub_with_double() -> State {
+  var sample = pub_after([])
+  sample.edit_game(game => { game.leg = leg_after(301, 301, [180, 0], only_home) })
+  sample
+}
+
+test "who needs a double is settled at the challenge, by the season's finish" {
+  var before = pub_in_season()
+  shortest: handicap.DoubleStart = each(301, 302)
+  before.edit_limits(limits => { limits.finish = :double_from(shortest) })
+  (home, away) = (each(false, true), each(false, true))
+  game = Game { ..challenge("ann", "bo"), leg: leg_after(301, 301, [], Pair { home, away }) }
+  expect before.allows("ann", db => db.add_game("new", game))
+    == (home == away and home == (shortest == 301))
+}
+
+test "who needs a double never changes" {
+  before = pub_with_double()
+  expect not before.allows("lou", db => db.edit_game(game => {
+    game.leg.needs_double.home = false
+  }))
+
+  expect not before.allows("lou", db => db.edit_game(game => { game.leg.needs_double.away = true }))
+  expect before.allows("lou", db => db.edit_limits(limits => { limits.finish = :double_for_all }))
+}
+
+test "whoever needs a double busts on 1, and on zero without one" {
+  (total, is_bust) = (Total(each(119, 120, 121)), each(false, true))
+  expect pub_with_double().allows_turn("ann", Turn { side: :home, total, is_bust })
+    == (is_bust == (total > 119))
+}
+
+test "a double is recorded only on a win that needed one, and that it could have ended" {
+  win = Turn { side: :home, total: 121, is_bust: false, double: Double.bed(14) }
+  expect pub_with_double().allows_turn("ann", win)
+  expect not pub_with_double().allows_turn("ann", Turn { ..win, double: Double.bed(1) })
+  expect not pub_with_double().allows_turn("ann", Turn { ..win, total: 60 })
+  expect not pub_with_double().allows_turn("ann", Turn { ..win, is_bust: true })
+  expect not pub_after([180, 0]).allows_turn("ann", win)
 }
 
 // ## Starts

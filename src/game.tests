@@ -4,7 +4,10 @@ import test_tabs { BrowserTab, css }
 import server/scenarios { becomes_true, TestClient, wait }
 import ./account { signed_in }
 import ./games
-import ./helpers { beat, challenged, Fixture, game_after, landlord_called, open_season, regular }
+import ./handicap { Limits }
+import ./helpers {
+  beat, challenged, double_limits, Fixture, game_after, landlord_called, open_season, regular,
+}
 import ./main { play }
 import ./moves
 import ./people { invited }
@@ -333,5 +336,80 @@ test "a turn that crosses with the opponent's take-back isn't counted, and its t
     wait(5s)
     expect tab.has_text(css("body"), "The game had moved on before that arrived")
     expect tab.texts(css(".left")) == ["101", "101"]
+  })
+}
+
+// ## Finishing on a double
+
+fn answers(tab: BrowserTab) -> Text {
+  tab.texts(css(".doubles button, .otherwise button")).join(", ")
+}
+
+test "the keypad's preview knows who needs a double" {
+  play(() => {
+    limits = Limits { ..double_limits, opening: 159, longest: 170 }
+    (_, ann, bo) = (open_season(limits: limits), regular("Ann"), regular("Bo"))
+    fixture = game_after(ann, bo, [])
+    previews = previews_of(watch(ann, fixture), [157, 158, 159, 160])
+    expect previews
+      == ["Leaves 2", "Bust, stays on 159", "Bust, stays on 159", "Bust, stays on 159"]
+    expect fixture.try_throw(0) == ""
+      and fixture.try_throw(119) == ""
+      and fixture.try_throw(0) == ""
+    expect previews_of(watch(bo, fixture), [39, 40])
+      == ["Bust, stays on 40", "Game shot, if on a double"]
+  })
+}
+
+fn previews_of(tab: BrowserTab, totals: [Int]) -> List<Text> {
+  totals.map(total => {
+    tab.type("Total for this turn", "{total}")
+    tab.texts(css("output")).join("")
+  })
+}
+
+test "just the possible doubles are offered, and the player can go back to correct the total" {
+  play(() => {
+    (_, ann, bo) = (open_season(limits: double_limits), regular("Ann"), regular("Bo"))
+    fixture = game_after(ann, bo, [94, 0])
+    (tab, before) = (watch(ann, fixture), fixture.details())
+    enter(tab, "7")
+    expect answers(tab) == "D1, D2, D3, No double, Change the total"
+    tab.press("enter")
+    tab.click("Change the total")
+    expect tab.value("Total for this turn") == "7" and tab.is_focused("Total for this turn")
+    expect fixture.details() == before
+
+    enter(tab, "3")
+    expect fixture.left() == (4, 101)
+  })
+}
+
+test "a total and its double count once, whatever the pub's wifi does" {
+  play(() => {
+    (_, ann, bo) = (open_season(limits: double_limits), regular("Ann"), regular("Bo"))
+    fixture = game_after(ann, bo, [])
+    tab = watch(ann, fixture)
+    enter(tab, "101")
+    tab.set_network(each(:lost_request(1), :lost_reply(1), :late_request(20s), :repeat(20s)))
+    tab.click("D20")
+    wait(1m)
+    expect tab.is_visible("You won") and fixture.details().latest?.double == :bed(20)
+    expect fixture.details().chalk.home.size == 1
+  })
+}
+
+test "a double that crosses with the opponent's take-back isn't counted, and its thrower is told" {
+  play(() => {
+    (_, ann, bo) = (open_season(limits: double_limits), regular("Ann"), regular("Bo"))
+    fixture = game_after(ann, bo, [60])
+    tab = watch(bo, fixture)
+    enter(tab, "101")
+    tab.set_network(:late_request(1s))
+    tab.click("Bull")
+    ann.send(Server.moves.take_back(fixture.seen()))
+    wait(5s)
+    expect tab.has_text(css("body"), "The game had moved on before that arrived")
+    expect tab.texts(css(".left")) == ["101", "101"] and answers(tab) == ""
   })
 }

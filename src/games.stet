@@ -13,7 +13,14 @@ import ./true_scores {
 pub type Phase = challenged | playing | won | confirmed | called_off
 
 // `next_start` is there once the game is won, though it only takes effect when that's confirmed.
-pub data Score { player_id: Text, name: Text, start: Int, left: Int, next_start: Int? }
+pub data Score {
+  player_id: Text,
+  name: Text,
+  start: Int,
+  left: Int,
+  needs_double: Bool,
+  next_start: Int?,
+}
 
 // `thrower` is whoever throws next, for as long as there's a turn to come.
 pub data Summary {
@@ -167,6 +174,7 @@ fn score(db: State, viewer: Viewer, game: Game, side: Side) -> Score {
     name: db.name_of(viewer, player_id),
     start: game.leg.starts.get(side),
     left: game.leg.left(side),
+    needs_double: game.leg.needs_double.get(side),
     next_start: match (game.stage, game.leg.winner()) {
       (:confirmed(confirmation), _) => confirmation.next_starts.get(side)
       (:playing, some(winner)) => db.next_starts(viewer, game, winner).get(side)

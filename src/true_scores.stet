@@ -42,6 +42,7 @@ spec fn is_true_score(score: Score, db: State, game: Game, side: Side) -> Bool {
     and db.goes_by(score.player_id, score.name)
     and score.start == game.leg.starts.get(side)
     and score.left == remaining(game.leg, side)
+    and score.needs_double == game.leg.needs_double.get(side)
     and score.next_start == next_start(db, game, side)
 }
 

@@ -38,7 +38,7 @@ fn seen(game: Details) -> Seen<Stamp> {
 
 view MainMove(game: Details) {
   if game.my_actions.has(:throw) and game.my_side is some(side) {
-    <Keypad key={game.stamp.revision} seen={seen(game)} left={game.summary.scores.get(side).left}/>
+    <Keypad key={game.stamp.revision} seen={seen(game)} score={game.summary.scores.get(side)}/>
   }
   if game.my_actions.has(:accept) {
     <button class="primary main" on.click={await Server.moves.accept(seen(game))}>"Game on"</button>

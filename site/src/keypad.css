@@ -10,3 +10,10 @@ output { grid-column: span 2; padding-inline-start: 0.5rem; font-size: 1.15rem; 
 .usual button { border-color: transparent; background: var(--selected); color: var(--primary-text) }
 .keys button { height: 3rem; font-size: 1.35rem }
 .keys .primary { font-size: 1.1rem }
+
+.question { margin: 0; outline: none; font-weight: 600 }
+.doubles, .otherwise { display: grid; gap: 0.4rem }
+.doubles { grid-template-columns: repeat(5, minmax(0, 1fr)) }
+.doubles button { height: 2.75rem; border-color: transparent; background: var(--selected); color: var(--primary-text); font-size: 1.1rem }
+.otherwise { grid-template-columns: repeat(2, minmax(0, 1fr)) }
+.otherwise button { height: 2.75rem }

@@ -1,20 +1,51 @@
-// Where a player enters a turn's total.
+// Where a player enters a turn's total, and the double that it ended on.
 import calls { Seen }
 import icons { Icon }
 import ../../share/darts { Total }
+import ../../share/doubles { Answer, bust_of, Double, doubles_to_offer }
 import ../../src/game { Stamp }
+import ../../src/games { Score }
 import ../../src/moves
 
 const usual_totals = [26, 41, 45, 60, 85, 100]
 
-pub view Keypad(seen: Seen<Stamp>, left: Int) {
+pub view Keypad(seen: Seen<Stamp>, score: Score) {
   var typed = ""
 
+  // Nothing is sent until it has its answer, since the two are one turn.
+  var unanswered: Total? = none
+
+  fn enter() {
+    total = read_total(@typed)
+    if offered(score, total).is_empty() {
+      await Server.moves.throw(seen, total)
+    } else {
+      @unanswered = total
+    }
+  }
+
+  if @unanswered is some(total) {
+    <DoublePicker
+      total={total}
+      doubles={offered(score, total)}
+      on.answer={await Server.moves.throw(seen, total, value)}
+      on.back={@unanswered = none}
+    />
+  } else {
+    <TotalForm typed={edit @typed} score={score} on.enter={await enter()}/>
+  }
+}
+
+fn offered(score: Score, total: Total) -> List<Double> {
+  doubles_to_offer(score.left, total, score.needs_double)
+}
+
+view TotalForm(edit typed: Text, score: Score, on.enter) {
   fn add_digit(digit: Int) {
     if @typed.size < 3 { @typed += "{digit}" }
   }
 
-  <form on.submit={await Server.moves.throw(seen, read_total(@typed))}>
+  <form on.submit={await on.enter()}>
     <div class="display">
       // The keys below take the place of a phone's own keyboard, which would cover the scores.
       <input
@@ -26,7 +57,7 @@ pub view Keypad(seen: Seen<Stamp>, left: Int) {
         data-never-store=""
         value={edit @typed}
       />
-      <output>{outcome(@typed, left)}</output>
+      <output>{outcome(@typed, score)}</output>
     </div>
     <div class="usual">
       for total in usual_totals { <Key on.click={@typed = "{total}"}>{total}</Key> }
@@ -45,6 +76,27 @@ view Key(children: view(), ...button) {
   <button type="button" on.mousedown.prevent={} ...>children()</button>
 }
 
+// This is a form so that it takes no other press while an answer is on its way.
+view DoublePicker(total: Total, doubles: List<Double>, on.answer: Answer, on.back) {
+  var chosen = Answer.no_double
+
+  <form on.submit={await on.answer(@chosen)}>
+    // The question takes the focus, so that a second press of Enter doesn't pick a double.
+    <p class="question" tabindex="-1" autofocus>
+      "{total} scored. Which double did your last dart hit?"
+    </p>
+    <div class="doubles">
+      for double in doubles key double.points() {
+        <button on.click={@chosen = :hit(double)}>{double.label()}</button>
+      }
+    </div>
+    <div class="otherwise">
+      <button on.click={@chosen = :no_double}>"No double"</button>
+      <button type="button" on.click={on.back()}>"Change the total"</button>
+    </div>
+  </form>
+}
+
 fn read_total(typed: Str) -> Total {
   number =
     typed.trim().to_int() else fail calls.invalid("Enter the turn's total, or 0 for no score.")
@@ -52,8 +104,13 @@ fn read_total(typed: Str) -> Total {
 }
 
 // What entering this would do, so that a slip of the thumb shows before it's sent.
-fn outcome(typed: Str, left: Int) -> Text {
+fn outcome(typed: Str, score: Score) -> Text {
   total = read_total(typed) catch _ { return "" }
-  if total > left { return "Bust, stays on {left}" }
+  left = score.left
+  if not offered(score, total).is_empty() { return "Game shot, if on a double" }
+  if bust_of(left, total, score.needs_double, has_hit_double: false) is not none {
+    return "Bust, stays on {left}"
+  }
+
   if total == left { "Game shot!" } else { "Leaves {left - total}" }
 }

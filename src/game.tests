@@ -7,6 +7,7 @@ import ./games
 import ./handicap { Limits }
 import ./helpers {
   beat, challenged, double_limits, Fixture, game_after, landlord_called, open_season, regular,
+  test_limits,
 }
 import ./main { play }
 import ./moves
@@ -411,5 +412,15 @@ test "a double that crosses with the opponent's take-back isn't counted, and its
     wait(5s)
     expect tab.has_text(css("body"), "The game had moved on before that arrived")
     expect tab.texts(css(".left")) == ["101", "101"] and answers(tab) == ""
+  })
+}
+
+test "each player is shown a way out that suits their own finish" {
+  play(() => {
+    limits = Limits { ..test_limits, finish: :double_from(131) }
+    (_, ann, bo) = (open_season(limits: limits), regular("Ann"), regular("Bo"))
+    beat(ann, bo)
+    tab = watch(bo, game_after(ann, bo, [91, 46]))
+    expect tab.texts(css(".way-out")) == ["Out with D20", "Out with 20, 20"]
   })
 }

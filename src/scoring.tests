@@ -112,3 +112,20 @@ test "on every score, the answers that are accepted are those that real darts co
     expect spared.answer_refusal(total, Answer.no_double) is not none
   }
 }
+
+test "every suggested way out wins, from every score that a player can be on" {
+  set_time_limit(2m)
+  needs_double = each(false, true)
+  for left in 1..=9_999 {
+    way = (if needs_double { darts.way_out_on_double(left) } else { darts.way_out(left) })
+      else continue
+    total =
+      Total.of(way.sum(name => darts.points_of(name))) else panic("three darts can't score it")
+    double =
+      doubles.possible_doubles(50).first_where(last => needs_double and last.label() == way.last())
+    var leg = leg_after(left, 101, [], Pair { home: needs_double, away: false })
+    expect way.size <= 3 and leg.answer_refusal(total, double.map(last => Answer.hit(last))) is none
+    leg.throw(total, double)
+    expect leg.winner() == :home
+  }
+}

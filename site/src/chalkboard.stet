@@ -1,7 +1,7 @@
 // A game's scores, as they'd be chalked up.
-import ../../share/darts { way_out }
+import ../../share/darts { way_out, way_out_on_double }
 import ../../share/sides { Side }
-import ../../src/games { ChalkLine, Details }
+import ../../src/games { ChalkLine, Details, Score }
 
 pub view Scoreboard(game: Details) {
   <div class="chalkboard halves">
@@ -23,11 +23,15 @@ view Remaining(game: Details, side: Side) {
       }
     </p>
     <p class="way-out">
-      if game.summary.phase is :playing and way_out(score.left) is some(way) {
+      if game.summary.phase is :playing and suggestion(score) is some(way) {
         "Out with {way.join(", ")}"
       }
     </p>
   </div>
+}
+
+fn suggestion(score: Score) -> List<Text>? {
+  if score.needs_double { way_out_on_double(score.left) } else { way_out(score.left) }
 }
 
 pub view TurnSheet(game: Details) {

@@ -424,3 +424,45 @@ test "each player is shown a way out that suits their own finish" {
     expect tab.texts(css(".way-out")) == ["Out with D20", "Out with 20, 20"]
   })
 }
+
+test "a game's screen says who needs a double, before the challenge is accepted too" {
+  play(() => {
+    limits = Limits { ..test_limits, finish: :double_from(131) }
+    (_, ann, bo) = (open_season(limits: limits), regular("Ann"), regular("Bo"))
+    beat(ann, bo)
+    tab = watch(ann, challenged(bo, ann))
+    expect tab.texts(css(".side")) == ["Bo 86 from 86", "Ann 131 from 131 Double to finish"]
+    tab.click("Game on")
+    expect tab.texts(css(".needs")) == ["", "Double to finish"]
+  })
+}
+
+test "the game's screen says why each turn was bust, and remarks on the latest" {
+  play(() => {
+    limits = Limits { ..double_limits, opening: 159, longest: 170 }
+    (_, ann, bo) = (open_season(limits: limits), regular("Ann"), regular("Bo"))
+    fixture = game_after(ann, bo, [159, 119, 158, 41, 60])
+    expect fixture.try_throw(40, :no_double) == ""
+    tab = watch(ann, fixture)
+    expect tab.texts(css("ol.home li"))
+      == ["159 bust 159 it can't end on a double", "158 bust 159 it would leave 1", "60 leaves 99"]
+    expect tab.texts(css("ol.away li"))
+      == ["119 leaves 40", "41 bust 40 it would go below zero", "40 bust 40 no double"]
+    expect tab.texts(css(".controls [role=status] p")) == ["Bo's 40 was bust: no double."]
+
+    enter(tab, "0")
+    expect tab.count(css(".controls [role=status] p")) == 0
+  })
+}
+
+test "the winning double is shown to the loser before they confirm, and afterward" {
+  play(() => {
+    (_, ann, bo) = (open_season(limits: double_limits), regular("Ann"), regular("Bo"))
+    fixture = game_after(ann, bo, [])
+    expect fixture.try_throw(101, :hit(:bull)) == ""
+    tab = watch(bo, fixture)
+    expect tab.texts(css(".way-out")) == ["Won on Bull", ""]
+    tab.click("Confirm the result")
+    expect tab.texts(css(".way-out")) == ["Won on Bull", ""]
+  })
+}

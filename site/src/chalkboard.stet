@@ -2,6 +2,7 @@
 import ../../share/darts { way_out, way_out_on_double }
 import ../../share/sides { Side }
 import ../../src/games { ChalkLine, Details, Score }
+import ./commentary { why_bust }
 
 pub view Scoreboard(game: Details) {
   <div class="chalkboard halves">
@@ -22,9 +23,15 @@ view Remaining(game: Details, side: Side) {
         if line.is_bust { " · bust" } else { " · last {line.total}" }
       }
     </p>
+    <p class="needs">
+      if score.needs_double { "Double to finish" }
+    </p>
     <p class="way-out">
       if game.summary.phase is :playing and suggestion(score) is some(way) {
         "Out with {way.join(", ")}"
+      }
+      if game.summary.winner == side and game.latest?.double is some(double) {
+        "Won on {double.label()}"
       }
     </p>
   </div>
@@ -38,19 +45,21 @@ pub view TurnSheet(game: Details) {
   if game.latest is none { return }
   <div class="chalkboard halves">
     for side in Side.all {
-      <ol class={side.name} aria-label="{game.summary.scores.get(side).name}'s turns">
-        for i, line in game.chalk.get(side) key i { <TurnLine line={line}/> }
+      score = game.summary.scores.get(side)
+      <ol class={side.name} aria-label="{score.name}'s turns">
+        for i, line in game.chalk.get(side) key i { <TurnLine line={line} score={score}/> }
       </ol>
     }
   </div>
 }
 
-view TurnLine(line: ChalkLine) {
+view TurnLine(line: ChalkLine, score: Score) {
   <li class.bust={line.is_bust} class.ton={line.total >= 100 and not line.is_bust}>
     <b>{line.total}</b>
     <small>
       if line.is_bust { " bust " } else { " leaves " }
     </small>
     <span>{line.left}</span>
+    if why_bust(line, score) is some(reason) { <small class="why">" {reason}"</small> }
   </li>
 }

@@ -1,6 +1,7 @@
 // What's happening in a game, in words for the person who's looking at it.
+import ../../share/doubles { Bust, bust_of }
 import ../../share/sides { Side }
-import ../../src/games { Details }
+import ../../src/games { ChalkLine, Details, Score }
 
 pub fn name_of(game: Details, side: Side) -> Text { game.summary.scores.get(side).name }
 
@@ -23,7 +24,7 @@ pub fn remark(game: Details) -> Text? {
   match game.summary.phase {
     :challenged => "{subject(game, try game.summary.thrower)} will throw first."
     :playing => {
-      turn = try game.taken_back
+      turn = game.taken_back else return bust_remark(game)
       "{name_of(game, turn.side)}'s {turn.total} was taken back."
     }
     :won => {
@@ -33,4 +34,26 @@ pub fn remark(game: Details) -> Text? {
     :confirmed => "Confirmed by {try game.closed_by}."
     :called_off => "{try game.closed_by} called it off, so no starts moved."
   }
+}
+
+fn bust_remark(game: Details) -> Text? {
+  side = (try game.latest).side
+  line = try game.chalk.get(side).last()
+  reason = try why_bust(line, game.summary.scores.get(side))
+  "{name_of(game, side)}'s {line.total} was bust: {reason}."
+}
+
+// Someone who needs no double can bust in only one way, which needs no explaining.
+pub fn why_bust(line: ChalkLine, score: Score) -> Str? {
+  if not line.is_bust or not score.needs_double { return none }
+
+  // A bust leaves what the player had before it.
+  describe(try bust_of(line.left, line.total, needs_double: true, has_hit_double: false))
+}
+
+table describe(bust: Bust) -> Str {
+  :below_zero         => "it would go below zero"
+  :leaves_one         => "it would leave 1"
+  :no_double          => "no double"
+  :no_possible_double => "it can't end on a double"
 }

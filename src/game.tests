@@ -342,9 +342,7 @@ test "a turn that crosses with the opponent's take-back isn't counted, and its t
 
 // ## Finishing on a double
 
-fn answers(tab: BrowserTab) -> Text {
-  tab.texts(css(".doubles button, .otherwise button")).join(", ")
-}
+fn answers(tab: BrowserTab) -> Text { tab.texts(css(".doubles button")).join(", ") }
 
 test "the keypad's preview knows who needs a double" {
   play(() => {
@@ -357,8 +355,7 @@ test "the keypad's preview knows who needs a double" {
     expect fixture.try_throw(0) == ""
       and fixture.try_throw(119) == ""
       and fixture.try_throw(0) == ""
-    expect previews_of(watch(bo, fixture), [39, 40])
-      == ["Bust, stays on 40", "Game shot, if on a double"]
+    expect previews_of(watch(bo, fixture), [39, 40]) == ["Bust, stays on 40", "Wins on a double"]
   })
 }
 
@@ -375,9 +372,9 @@ test "just the possible doubles are offered, and the player can go back to corre
     fixture = game_after(ann, bo, [94, 0])
     (tab, before) = (watch(ann, fixture), fixture.details())
     enter(tab, "7")
-    expect answers(tab) == "D1, D2, D3, No double, Change the total"
+    expect answers(tab) == "D1, D2, D3, No double, Change total"
     tab.press("enter")
-    tab.click("Change the total")
+    tab.click("Change total")
     expect tab.value("Total for this turn") == "7" and tab.is_focused("Total for this turn")
     expect fixture.details() == before
 

@@ -4,7 +4,7 @@ import calls { Edit }
 import test_tabs { BrowserTab, css }
 import server/scenarios { TestClient }
 import ./account { UserName }
-import ./helpers { beat, challenged, game_after, open_season, regular }
+import ./helpers { beat, challenged, double_limits, game_after, open_season, regular }
 import ./main { play }
 import ./moves
 
@@ -33,6 +33,19 @@ test "a phone shows all of the league table's figures, with none off to the side
     cells = css("tbody tr:first-child td")
     expect tab.texts(cells) == ["Ann", "1", "131", "1", "1", "0", "101.0", "101"]
     expect tab.bounding_boxes(cells).count(cell => cell.x + cell.width <= F64(phone_width)) == 8
+  })
+}
+
+test "a phone shows all 21 doubles at once, each big enough to tap" {
+  set_time_limit(2m)
+  play(() => {
+    (_, ann, bo) = (open_season(limits: double_limits), regular("Ann"), regular("Bo"))
+    tab = on_phone(ann, "/games/{game_after(ann, bo, [51, 100]).id}")
+    tab.type("Total for this turn", "50")
+    tab.click("Enter")
+    (keys, nav) = (tab.bounding_boxes(css(".doubles button")), tab.bounding_box(css("nav")))
+    expect keys.size == 21 + 2 and not tab.overflows_horizontally(css("html"))
+    expect keys.all(key => key.width >= 44.0 and key.height >= 44.0 and key.y + key.height <= nav.y)
   })
 }
 

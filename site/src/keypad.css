@@ -7,13 +7,13 @@ input::placeholder { font-size: 1rem; font-weight: 400 }
 output { grid-column: span 2; padding-inline-start: 0.5rem; font-size: 1.15rem; color: var(--muted-foreground) }
 
 .usual { display: grid; grid-auto-flow: column; grid-auto-columns: minmax(0, 1fr); gap: 0.4rem }
-.usual button { border-color: transparent; background: var(--selected); color: var(--primary-text) }
+.usual button, .hit { border-color: transparent; background: var(--selected); color: var(--primary-text) }
 .keys button { height: 3rem; font-size: 1.35rem }
 .keys .primary { font-size: 1.1rem }
 
 .question { margin: 0; outline: none; font-weight: 600 }
-.doubles, .otherwise { display: grid; gap: 0.4rem }
-.doubles { grid-template-columns: repeat(5, minmax(0, 1fr)) }
-.doubles button { height: 2.75rem; border-color: transparent; background: var(--selected); color: var(--primary-text); font-size: 1.1rem }
-.otherwise { grid-template-columns: repeat(2, minmax(0, 1fr)) }
-.otherwise button { height: 2.75rem }
+.doubles { display: grid; grid-template-columns: repeat(5, minmax(0, 1fr)); gap: 0.4rem }
+.doubles button { height: 3rem }
+.hit { font-size: 1.1rem }
+.no-double { grid-column: 2 / 4 }
+.back { grid-column: 4 / 6 }

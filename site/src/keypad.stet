@@ -82,17 +82,13 @@ view DoublePicker(total: Total, doubles: List<Double>, on.answer: Answer, on.bac
 
   <form on.submit={await on.answer(@chosen)}>
     // The question takes the focus, so that a second press of Enter doesn't pick a double.
-    <p class="question" tabindex="-1" autofocus>
-      "{total} scored. Which double did your last dart hit?"
-    </p>
+    <p class="question" tabindex="-1" autofocus>"Which double finished the {total}?"</p>
     <div class="doubles">
       for double in doubles key double.points() {
-        <button on.click={@chosen = :hit(double)}>{double.label()}</button>
+        <button class="hit" on.click={@chosen = :hit(double)}>{double.label()}</button>
       }
-    </div>
-    <div class="otherwise">
-      <button on.click={@chosen = :no_double}>"No double"</button>
-      <button type="button" on.click={on.back()}>"Change the total"</button>
+      <button class="no-double" on.click={@chosen = :no_double}>"No double"</button>
+      <button class="back" type="button" on.click={on.back()}>"Change total"</button>
     </div>
   </form>
 }
@@ -107,7 +103,7 @@ fn read_total(typed: Str) -> Total {
 fn outcome(typed: Str, score: Score) -> Text {
   total = read_total(typed) catch _ { return "" }
   left = score.left
-  if not offered(score, total).is_empty() { return "Game shot, if on a double" }
+  if not offered(score, total).is_empty() { return "Wins on a double" }
   if bust_of(left, total, score.needs_double, has_hit_double: false) is not none {
     return "Bust, stays on {left}"
   }

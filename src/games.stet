@@ -56,6 +56,8 @@ pub data GameResult {
   winner: Text,
   winner_start: Int,
   turn_count: Int,
+  winning_total: Int,
+  winning_double: Text?,
   loser: Text,
   loser_left: Int,
 }
@@ -133,12 +135,15 @@ export query results(user: User, db: State, season: Int) -> List<GameResult> {
 
 fn result_of(db: State, viewer: Viewer, id: Str, game: Game) -> GameResult {
   side = game.leg.winner() else panic("only a won game is confirmed")
+  winning_turn = game.leg.turns.last() else panic("it takes a turn to win")
   GameResult {
     id,
     began: game.began,
     winner: db.name_of(viewer, game.players.get(side)),
     winner_start: game.leg.starts.get(side),
     turn_count: game.leg.turns.count(turn => turn.side == side),
+    winning_total: winning_turn.total,
+    winning_double: winning_turn.double?.label(),
     loser: db.name_of(viewer, game.players.get(side.other())),
     loser_left: game.leg.left(side.other()),
   }

@@ -31,8 +31,8 @@ test "a phone shows all of the league table's figures, with none off to the side
     beat(regular("Ann"), regular("Bo"))
     tab = on_phone(landlord, "/seasons/1")
     cells = css("tbody tr:first-child td")
-    expect tab.texts(cells) == ["Ann", "1", "131", "1", "1", "0", "101.0", "101"]
-    expect tab.bounding_boxes(cells).count(cell => cell.x + cell.width <= F64(phone_width)) == 8
+    expect tab.texts(cells) == ["Ann", "1", "131", "1", "1", "0", "101.0", "101", "101"]
+    expect tab.bounding_boxes(cells).count(cell => cell.x + cell.width <= F64(phone_width)) == 9
   })
 }
 
@@ -50,13 +50,16 @@ test "a phone shows all 21 doubles at once, each big enough to tap" {
 }
 
 // These run from a small phone, through one that's on its side, to a laptop.
-const widths = [320, phone_width, 560, 600, 660, 740, 768, 769, 900, 1280]
+const widths = [320, phone_width, 560, 600, 660, 740, 768, 769, 900, 1024, 1280]
 
 test "no table hides a column at any width, even with the widest names" {
   set_time_limit(5m)
   play(() => {
-    landlord = open_season()
-    beat(regular_called("ann", "W".repeat(30)), regular_called("bo", "M".repeat(30)))
+    landlord = open_season(limits: double_limits)
+    fixture =
+      game_after(regular_called("ann", "W".repeat(30)), regular_called("bo", "M".repeat(30)), [])
+    expect fixture.try_throw(101, :hit(:bed(20))) == ""
+    landlord.send(Server.moves.confirm(fixture.seen()))
     var cut_off = List<Text>()
     for address in ["/seasons/1", "/seasons/1?show=results"] {
       tab = landlord.open_tab(address)

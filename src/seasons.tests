@@ -1,5 +1,5 @@
 import test_tabs { css }
-import server/scenarios { TestClient }
+import server/scenarios { becomes_true, TestClient }
 import ./account { signed_in }
 import ./helpers {
   beat, challenged, change_limits, double_limits, game_after, open_season, refusal, regular,
@@ -157,5 +157,53 @@ test "the landlord changes the limits, and ends the season once they're sure" wi
     tab.click("End it")
     tab.click("Limits")
     expect tab.value("Season's name") == "Season 2" and tab.value("Longest start") == "201"
+  })
+}
+
+test "the landlord chooses the finish, which the board and the season's screen show"
+    with test_tabs {
+  play(() => {
+    (landlord, ann) = (signed_in("landlord"), regular("Ann"))
+    tab = landlord.open_tab("/landlord")
+    expect tab.value("Finish") == "any_dart"
+    tab.type("Finish", "A double for everyone")
+    tab.click("Open the season")
+    screens = [ann.open_tab("/"), ann.open_tab("/seasons/1")]
+    expect screens.all(screen => screen.is_visible("Finish on a double"))
+
+    tab.click("Limits")
+    tab.type("Finish", "Any dart")
+    tab.click("Save")
+    expect becomes_true(2s, () => screens.all(screen => screen.is_visible("Finish on any dart")))
+
+    tab.type("Finish", "A double from a given start upward")
+    for refused in ["1", "10000"] {
+      tab.type("Shortest start that needs a double", refused)
+      tab.click("Save")
+      expect tab.has_text(css("form"), "Choose a start from 2 to 9,999.")
+    }
+
+    tab.type("Shortest start that needs a double", "131")
+    tab.click("Save")
+    shown = "Finish on a double from a start of 131 upward"
+    expect becomes_true(2s, () => screens.all(screen => screen.is_visible(shown)))
+
+    // A start that's left in the hidden field doesn't stop another choice.
+    tab.type("Shortest start that needs a double", "1")
+    tab.type("Finish", "Any dart")
+    tab.click("Save")
+    expect landlord.send(Server.seasons.plan()).terms.limits.finish is :any_dart
+  })
+}
+
+test "a later season suggests the last one's finish" with test_tabs {
+  play(() => {
+    landlord = open_season(limits: Limits { ..test_limits, finish: :double_from(131) })
+    landlord.send(Server.seasons.end(1))
+    tab = landlord.open_tab("/landlord")
+    expect tab.value("Shortest start that needs a double") == "131"
+    tab.click("Open the season")
+    expect tab.is_visible("Season 2")
+      and tab.is_visible("Finish on a double from a start of 131 upward")
   })
 }

@@ -23,6 +23,7 @@ pub data Standing {
   turn_count: Int = 0,
   points: Int = 0,
   best_turn: Int = 0,
+  best_finish: Int? = none,
 }
 
 // Once the season has ended, its leaders are its champions.
@@ -151,7 +152,13 @@ fn Standing.count_game(edit self, number: Int, game: Game, side: Side) {
   :confirmed(confirmation) = game.stage else panic("only confirmed games are counted")
   next_start = confirmation.next_starts.get(side)
   if @outcomes.is_empty() { @first_confirmation_id = confirmation.id }
-  @outcomes.push(Outcome { number, has_won: game.leg.winner() == side, next_start })
+  has_won = game.leg.winner() == side
+  @outcomes.push(Outcome { number, has_won, next_start })
+  if has_won {
+    winning_turn = game.leg.turns.last() else panic("it takes a turn to win")
+    @best_finish = max(@best_finish else 0, winning_turn.total)
+  }
+
   for turn in game.leg.turns {
     if turn.side != side { continue }
     @turn_count += 1

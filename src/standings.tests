@@ -1,8 +1,11 @@
 // These read the season's figures and drawings back from the page.
 import test_tabs { BrowserTab, css }
 import server/scenarios { becomes_true, move_clock, TestClient, wait }
+import ../share/darts { Total }
 import ./account { signed_in }
-import ./helpers { beat, Fixture, game_after, id_of, open_season, regular, test_limits }
+import ./helpers {
+  beat, double_limits, Fixture, game_after, id_of, open_season, regular, test_limits,
+}
 import ./main { play }
 import ./moves
 import ./people
@@ -221,7 +224,7 @@ fn expect_same_styles(tab: BrowserTab, edit styles: Map<Text, Text>) {
 
 // ## A season's own screen
 
-fn rows(tab: BrowserTab) -> List<Text> {
+pub fn rows(tab: BrowserTab) -> List<Text> {
   tab.texts(css("tbody td")).chunks(tab.count(css("thead th"))).map(cells => cells.join("|"))
 }
 
@@ -231,11 +234,12 @@ test "the table counts a bust as no points, and leaves out a game that was calle
     tab.click("Averages and results")
 
     // Cy threw 101 and 116. Ann threw 60, a bust, 41 and 85. Bo threw 26, 45 and 86.
+    // Ann's 101 isn't a finish, since that game was called off.
     expect rows(tab) == [
-      "Cy|1|146|3|2|1|108.5|116",
-      "Ann|2|116|2|1|1|46.5|85",
-      "Bo|3|101|3|1|2|52.3|86",
-      "Landlord||101|0|0|0||",
+      "Cy|1|146|3|2|1|108.5|116|116",
+      "Ann|2|116|2|1|1|46.5|85|41",
+      "Bo|3|101|3|1|2|52.3|86|86",
+      "Landlord||101|0|0|0|||",
     ]
   })
 }
@@ -245,9 +249,28 @@ test "the results are listed newest first, and each leads to its game" {
     tab = short_season().open_tab("/seasons/1")
     tab.click("Results")
     expect rows(tab).map(row => Text(row.cut_last('|').0))
-      == ["Cy|116|Bo|116|1", "Bo|86|Cy|131|1", "Cy|101|Ann|46|1", "Ann|101|Bo|30|3"]
+      == ["Cy|116|Bo|116|1|116", "Bo|86|Cy|131|1|86", "Cy|101|Ann|46|1|101", "Ann|101|Bo|30|3|41"]
     tab.click(css("a.row-link", text: "Ann"))
     expect tab.texts(css(".next-starts li")) == ["Ann 101 → 131", "Bo 101 → 86"]
+  })
+}
+
+test "a best finish is the highest of that season's, and each result shows its double" {
+  play(() => {
+    (landlord, ann, bo) = (open_season(), regular("Ann"), regular("Bo"))
+    for _ in 0..2 { beat(ann, bo) }
+    landlord.send(Server.seasons.end(1))
+    _ = open_season("Spring", double_limits)
+    for (set_up, finish, bed) in [(21, 80, 20), (99, 32, 16)] {
+      fixture = game_after(ann, bo, [Total(set_up), 0])
+      expect fixture.try_throw(finish, :hit(:bed(bed))) == ""
+      bo.send(Server.moves.confirm(fixture.seen()))
+    }
+
+    tab = bo.open_tab("/seasons/2")
+    expect rows(tab)[..2] == ["Ann|1|151|2|2|0|58.0|99|80", "Bo|2|81|2|0|2|0.0|0|"]
+    tab.click("Results")
+    expect tab.texts(css("tbody td:nth-child(6)")) == ["32 on D16", "80 on D20"]
   })
 }
 

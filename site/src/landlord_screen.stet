@@ -1,8 +1,9 @@
-// Where the landlord opens a season, sets its limits and ends it.
+// Where the landlord opens a season, sets its limits and its finish, and ends it.
 import editing { Draft }
 import router
 import widgets/dialog
 import widgets/toasts
+import ../../src/handicap { Finish }
 import ../../src/seasons { Terms }
 import ./layout { Field, Shell }
 
@@ -48,7 +49,10 @@ view TermsEditor(number: Int, terms: Terms, has_games: Bool) {
     key={number}
     on.submit={
       await Server.seasons.change(number, form)
-      toasts.show("Saved. The next game to be confirmed goes by these limits.", kind: :success)
+      toasts.show(
+        "Saved. The next game to be confirmed goes by these limits, and the next challenge by this finish.",
+        kind: :success,
+      )
     }
   >
     // A field that's been typed in stays open, so that the landlord can put it back.
@@ -78,6 +82,24 @@ view TermsFields(edit terms: Draft<Terms>, is_opening_fixed: Bool) {
   <p class="muted">
     "Everyone begins on the opening start, which is fixed once the first challenge is made."
   </p>
+  <FinishFields finish={edit @terms.limits.finish}/>
+}
+
+view FinishFields(edit finish: Draft<Finish>) {
+  <div>
+    <label>
+      "Finish"
+      <select value={edit @finish}>
+        <option value="any_dart">"Any dart"</option>
+        <option value="double_for_all">"A double for everyone"</option>
+        <option value="double_from">"A double from a given start upward"</option>
+      </select>
+    </label>
+  </div>
+  if @finish.double_from.is_on() {
+    <NumberField label="Shortest start that needs a double" value={edit @finish.double_from}/>
+  }
+  <p class="muted">"A game keeps the finish that applied when its challenge was made."</p>
 }
 
 view NumberField(label: Str, ...Field) {<Field label={label} inputmode="numeric" required .../>}

@@ -1,6 +1,7 @@
-// A season's name, and who leads it or won it.
+// A season's name and finish, and who leads it or won it.
 import icons { Icon }
 import locale
+import ../../src/handicap { Finish }
 import ../../src/standings { Heading, Standings }
 
 pub view SeasonHeader(standings: Standings) {
@@ -8,6 +9,7 @@ pub view SeasonHeader(standings: Standings) {
     <hgroup>
       <h1>{standings.season.name}</h1>
       <p>"{dates(standings.season)} · {standings.game_count.with_noun("game", "games")}"</p>
+      <p class="finish">{describe(standings.limits.finish)}</p>
     </hgroup>
     if standings.season.lead is some(lead) {
       <p class="plaque">
@@ -22,6 +24,14 @@ pub view SeasonHeader(standings: Standings) {
       </p>
     }
   </header>
+}
+
+fn describe(finish: Finish) -> Text {
+  match finish {
+    :any_dart => "Finish on any dart"
+    :double_for_all => "Finish on a double"
+    :double_from(start) => "Finish on a double from a start of {start} upward"
+  }
 }
 
 table honor(has_ended: Bool, is_shared: Bool) -> Str {

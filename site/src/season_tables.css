@@ -5,6 +5,11 @@
   :global(.card th *) { white-space: normal; line-height: 1.1; text-align: inherit }
 }
 
+/* Until there's room to spare, the columns close up. */
+@media (48rem < width < 64rem) {
+  :global(.card th), :global(.card td) { padding-inline: 0.4rem }
+}
+
 /* At these widths, a data table draws each row as a card. */
 @media screen and (width <= 48rem) {
   /* A result's title has no column heading to explain it. */

@@ -15,6 +15,7 @@ data LeagueRow {
   lost: Int,
   average: F64?,
   best_turn: Int?,
+  best_finish: Int?,
 }
 
 LeagueRow is fields.Fields
@@ -32,6 +33,7 @@ fn LeagueRow.new(player: Standing) -> LeagueRow {
     lost: played - won,
     average: if has_thrown { F64(player.points) / F64(player.turn_count) } else { none },
     best_turn: if has_thrown { player.best_turn } else { none },
+    best_finish: player.best_finish,
   }
 }
 
@@ -47,6 +49,7 @@ pub view LeagueTable(players: List<Standing>) {
     column("lost", "Lost"),
     column("average", "Average turn"),
     column("best_turn", "Best turn"),
+    column("best_finish", "Best finish"),
   ]
   live rows = players.map(player => LeagueRow(player))
   live league = data_table.table(@rows, row => row.id, @columns, default_sort: "place")
@@ -71,6 +74,7 @@ pub view ResultsTable(results: List<GameResult>) {
     column("loser", "Loser"),
     column("loser_left", "Left on"),
     column("turn_count", "Turns to win"),
+    column("winning_total", "Finish", also_shows: ["winning_double"]),
     column("began", "Played"),
   ]
   live listed = data_table.table(results, game => game.id, @columns)
@@ -80,6 +84,10 @@ pub view ResultsTable(results: List<GameResult>) {
       match field {
         "winner" => <a class="row-link player" href="/games/{game.id}">{game.winner}</a>
         "loser" => <span class="player">{game.loser}</span>
+        "winning_total" => {
+          "{game.winning_total}"
+          if game.winning_double is some(double) { " on {double}" }
+        }
         else => "{@listed.cell_text(game, field)}"
       }
     }

@@ -3,60 +3,22 @@
 
 The starts and points that it expects come from its own count. GAMES sets the season's length.
 """
-import http.client
-import json
 import os
 import random
-import re
-import subprocess
 import time
+
+from built_server import PASSWORD, Account, Client, start_server, wait_for_log
 
 GAMES = int(os.environ.get("GAMES", 1000))
 NAMES = ["ann", "bo", "cy", "di", "ed", "flo"]
 LIMITS = {"shortest": 241, "opening": 301, "longest": 421, "win_step": 20, "loss_step": 15}
-PASSWORD = "a-long-password"
 
 
-class Client:
-    def __init__(self):
-        self.connection = http.client.HTTPConnection("127.0.0.1", os.environ["PORT"], timeout=30)
-        self.headers = {"content-type": "application/json", "connection": "close"}
-
-    def call(self, path, **arguments):
-        self.connection.request("POST", f"/_calls/{path}", json.dumps(arguments), self.headers)
-        reply = self.connection.getresponse()
-        body = reply.read()
-        self.connection.close()
-        assert reply.status == 200, (path, reply.status, body)
-        if cookies := reply.headers.get_all("set-cookie"):
-            self.headers["cookie"] = "; ".join(cookie.split(";")[0] for cookie in cookies)
-        return json.loads(body)
-
-
-class Player(Client):
+class Player(Account):
     def __init__(self, name):
-        super().__init__()
-        self.call("account/sign_in", email=f"{name}@example.com", password=PASSWORD)
-        self.id = self.call("account/me")["id"]
+        super().__init__(name)
         self.start = LIMITS["opening"]
         self.points = 0
-
-
-def wait_for_log(pattern, count=1):
-    for _ in range(600):
-        with open("server.log") as log:
-            found = re.findall(pattern, log.read())
-        if len(found) >= count:
-            return found[count - 1]
-        time.sleep(0.05)
-    raise TimeoutError(pattern)
-
-
-def start_server():
-    settings = {"ADMIN_EMAIL": "landlord@example.com", "ADMIN_PASSWORD": PASSWORD, "SMTP": "log"}
-    with open("server.log", "w") as log:
-        command = [os.environ["PROGRAM"]]
-        return subprocess.Popen(command, env=os.environ | settings, stdout=log, stderr=log)
 
 
 def invite_regulars(landlord):

@@ -106,6 +106,14 @@ pub State is saved_state.Stored {
     )
     proved require kept_finish
 
+    // This holds of every new game, and no change undoes it.
+    kept_doubles = tx.keeps_rule(
+      "whoever needs a double is never left on 1, and wins only on the double that's recorded",
+      all_new_games(before, after, game => finishes_fairly(game))
+        and all_edited_games(before, after, (was, now) => finishes_fairly(now) or not finishes_fairly(was)),
+    )
+    proved require kept_doubles
+
     kept_starts = tx.keeps_rule(
       "a start changes only when that player's game is confirmed",
       starts_wait_for_confirmation(before, after) and openings_stay_fixed(before, after),
@@ -134,15 +142,6 @@ pub State is saved_state.Stored {
       }),
     )
     proved require kept_ending
-
-    kept_doubles = checks.keeps_rule(
-      "whoever needs a double is never left on 1, and wins only on the double that's recorded",
-      after.games.all_changes(before.games, (_, _, now) => {
-        game = now else return true
-        finishes_fairly(game, :home) and finishes_fairly(game, :away)
-      }),
-    )
-    proved require kept_doubles
   }
 }
 

@@ -113,6 +113,40 @@ test "on every score, the answers that are accepted are those that real darts co
   }
 }
 
+// These aim at the scores where a double matters. `pick` chooses among the doubles, or none.
+type Aim = leave(Near) | go_out(pick: u8) | score(Total) | undo
+type Near = Int where -1 <= it <= 3 and it != 0
+
+test "a leg with doubles agrees with a chalker too" (aims: List<Aim>, needs_double: Pair<Bool>) {
+  var leg = Leg(Pair { home: 159, away: 141 }, :home, needs_double)
+  var chalk: List<(Int, Int)> = [(159, 141)]
+  for aim in aims {
+    (home, away) = chalk[chalk.size - 1]
+    is_home = chalk.size % 2 == 1
+    (had, needs) = if is_home { (home, needs_double.home) } else { (away, needs_double.away) }
+    if aim is :undo {
+      leg.take_back()
+      if chalk.size > 1 { _ = chalk.pop() }
+    } else if home > 0 and away > 0 {
+      total = Total.of(match aim {
+        :leave(near) => had - near
+        :score(thrown) => thrown
+        else => had
+      }) else continue
+
+      offered = doubles_to_offer(had, total, needs)
+      double = if aim is :go_out(pick) { offered.get(Int(pick) % (offered.size + 1)) } else { none }
+      leg.throw(total, double)
+      least = if needs and double is none { 2 } else { 0 }
+      now = if had - total < least { had } else { had - total }
+      chalk.push(if is_home { (now, away) } else { (home, now) })
+    }
+
+    expect (leg.left(:home), leg.left(:away)) == chalk[chalk.size - 1]
+    expect (leg.thrower() is :home) == (chalk.size % 2 == 1)
+  }
+}
+
 test "every suggested way out wins, from every score that a player can be on" {
   set_time_limit(2m)
   needs_double = each(false, true)

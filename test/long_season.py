@@ -1,7 +1,8 @@
 #!/usr/bin/env python3
 """Plays a long season through the built server, kills it, and checks the standings after a restart.
 
-The starts and points that it expects come from its own count. GAMES sets the season's length.
+The starts, points and finishes that it expects come from its own count.
+GAMES sets the season's length.
 """
 import os
 import random
@@ -12,6 +13,11 @@ from built_server import PASSWORD, Account, Client, start_server, wait_for_log
 GAMES = int(os.environ.get("GAMES", 1000))
 NAMES = ["ann", "bo", "cy", "di", "ed", "flo"]
 LIMITS = {"shortest": 241, "opening": 301, "longest": 421, "win_step": 20, "loss_step": 15}
+DOUBLE_FROM = 321
+
+DARTS = {0, 25, 50} | {bed * ring for bed in range(1, 21) for ring in (1, 2, 3)}
+TWO_DARTS = {first + second for first in DARTS for second in DARTS}
+DOUBLES = [({"bed": bed}, 2 * bed) for bed in range(1, 21)] + [("bull", 50)]
 
 
 class Player(Account):
@@ -19,6 +25,7 @@ class Player(Account):
         super().__init__(name)
         self.start = LIMITS["opening"]
         self.points = 0
+        self.best_finish = None
 
 
 def invite_regulars(landlord):
@@ -27,6 +34,11 @@ def invite_regulars(landlord):
         code = wait_for_log(r"/reset#([\w-]+)", count)
         Client().call("reset/set_password", code=code, password=PASSWORD)
     return [Player(name) for name in NAMES]
+
+
+def choose_answer(total, dice):
+    hits = [{"hit": double} for double, points in DOUBLES if total - points in TWO_DARTS]
+    return dice.choice(hits) if hits and dice.random() < 0.7 else "no_double"
 
 
 def play_game(thrower, watcher, dice):
@@ -42,14 +54,17 @@ def play_game(thrower, watcher, dice):
     while left[watcher] > 0:
         goes_out = left[thrower] <= 120 and dice.random() < 0.6
         total = left[thrower] if goes_out else dice.randrange(141)
-        move(thrower, "throw", total=total)
-        if total <= left[thrower]:
+        after, needs_double = left[thrower] - total, thrower.start >= DOUBLE_FROM
+        answer = choose_answer(total, dice) if needs_double and after == 0 else None
+        move(thrower, "throw", total=total, answer=answer)
+        if after >= (2 if needs_double else 0) or answer not in (None, "no_double"):
             left[thrower] -= total
             thrower.points += total
         thrower, watcher = watcher, thrower
 
     winner, loser = watcher, thrower
     move(loser, "confirm")
+    winner.best_finish = max(winner.best_finish or 0, total)
     winner.start = min(winner.start + LIMITS["win_step"], LIMITS["longest"])
     loser.start = max(loser.start - LIMITS["loss_step"], LIMITS["shortest"])
 
@@ -59,8 +74,9 @@ def check_standings(landlord, players):
     standings = landlord.call("standings/latest")
     print(f"The standings of {GAMES} games took {(time.monotonic() - began) * 1000:.0f} ms.")
 
-    shown = {row["player_id"]: (row["start"], row["points"]) for row in standings["players"]}
-    assert shown == {player.id: (player.start, player.points) for player in [landlord, *players]}
+    rows = standings["players"]
+    shown = {row["player_id"]: (row["start"], row["points"], row.get("best_finish")) for row in rows}
+    assert shown == {one.id: (one.start, one.points, one.best_finish) for one in [landlord, *players]}
     assert standings["season"]["lead"]["start"] == max(player.start for player in players)
     assert len(landlord.call("games/results", season=1)) == GAMES
 
@@ -70,7 +86,8 @@ try:
     wait_for_log(r"ready \d+")
     landlord = Player("landlord")
     players = invite_regulars(landlord)
-    landlord.call("seasons/open", terms={"name": "Winter", "limits": LIMITS})
+    limits = LIMITS | {"finish": {"double_from": DOUBLE_FROM}}
+    landlord.call("seasons/open", terms={"name": "Winter", "limits": limits})
     dice = random.Random(1)
     for _ in range(GAMES):
         play_game(*dice.sample(players, 2), dice)

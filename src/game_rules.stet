@@ -76,7 +76,9 @@ fn has_current_finish(after: State, game: Game) -> Bool {
     and game.leg.needs_double.away == finish.needs_double(game.leg.starts.away)
 }
 
-fn finishes_fairly(game: Game) -> Bool { side_finishes_fairly(game, :home) and side_finishes_fairly(game, :away) }
+fn finishes_fairly(game: Game) -> Bool {
+  side_finishes_fairly(game, :home) and side_finishes_fairly(game, :away)
+}
 
 fn side_finishes_fairly(game: Game, side: Side) -> Bool {
   if not game.leg.needs_double.get(side) or game.leg.left(side) > 1 { return true }

@@ -110,7 +110,11 @@ pub State is saved_state.Stored {
     kept_doubles = tx.keeps_rule(
       "whoever needs a double is never left on 1, and wins only on the double that's recorded",
       all_new_games(before, after, game => finishes_fairly(game))
-        and all_edited_games(before, after, (was, now) => finishes_fairly(now) or not finishes_fairly(was)),
+        and all_edited_games(
+          before,
+          after,
+          (was, now) => finishes_fairly(now) or not finishes_fairly(was),
+        ),
     )
     proved require kept_doubles
 

@@ -1,7 +1,7 @@
 # Notes
 
 ## Open questions
-None.
+- What if a start that would be carried over is outside the new season's limits? The ticket says that the player begins on it, and a rule below says that every start is within the limits. For now those terms are refused, even if that player is barred, and the landlord widens the limits or unticks the box. The other choice is to move the start to the nearest limit.
 
 ## Rules that must always hold
 
@@ -38,12 +38,13 @@ None.
 - Every suggested way out would win the game for that player.
 
 ### Starts and seasons
-- A start changes only when that player's game is confirmed, and once for each game.
+- From a season's first challenge on, a start changes only when that player's game is confirmed, and once for each game.
 - A win raises a start by the landlord's step, and a loss lowers it, as far as the limits allow.
-- Every start is within its season's limits, so new limits that would leave one outside are refused.
-- Only the landlord opens a season, sets its limits and its finish, or ends it.
-- One season runs at a time, and one that has ended never changes.
+- Every start is within its season's limits, even a carried one. So opening or changing a season is refused if it would leave one outside.
+- Only the landlord opens a season, sets its limits and its finish, chooses whether it carries starts over, or ends it.
+- One season runs at a time, and one that has ended never changes. Carrying its starts over changes nothing in it.
 - The champion is whoever has the longest start when the season ends. If several have it, they share the title.
+- Nobody leads or wins a season without a confirmed game in it, whatever start they carried over.
 
 ## Other rules
 - A turn's total has to be one that three darts can score, so 179 is refused.
@@ -54,7 +55,7 @@ None.
 - Someone who needs a double, and enters just what's left, says which possible double they hit, or "no double". If none is possible, as on 159, they aren't asked.
 - A turn is refused if that answer is missing, or if it names a double that's impossible or doesn't reach exactly zero. A "no double" that wasn't asked for makes no difference to the turn.
 - Someone who needs no double may be left on 1. Their turn is refused if it comes with any answer, even "no double".
-- The game's screen says why each bust was one, for a player who needs a double.
+- The game's screen says why each bust was one, for a player who needs a double. Each round's two turns are chalked level with each other.
 - Their suggested way out ends on a double, in as few darts as possible. Among those it prefers to set up with singles and trebles, which don't include the 25, and then not to end on the Bull.
 - A best finish is a player's highest winning turn in that season's confirmed games, with or without a double.
 - Turns and challenges have no limit. The landlord can bar whoever abuses that.
@@ -63,8 +64,13 @@ None.
 - A landlord can rename anyone under People, even another landlord, a newcomer, or someone who's invited or barred. The usual rules for names apply.
 - That edit is refused if the name is no longer the one that the landlord began from.
 - An old name is free at once, and every screen shows the new one, in ended seasons too.
-- Everyone begins each season on its opening start. That can be corrected until the season's first challenge.
-- Only someone who has played a confirmed game in a season can lead it or win it.
+- If a season carries starts over, whoever played a confirmed game in the season just before begins on the start that they ended it on. Everyone else begins on the opening start, as all do in any other season.
+- A carried start is the player's start in every way. Nothing else is carried, and they have no place until they've played a confirmed game.
+- The opening start and the choice to carry starts over can be corrected until the season's first challenge, even one that's withdrawn. Correcting the opening start leaves carried starts alone.
+- The first season doesn't offer to carry starts over, and refuses to. A later one suggests the last season's choice. Seasons that were saved before there was a choice carry nothing.
+- The board and the season's screen say when starts were carried over, and no screen then says that everyone began on the opening start.
+- A player's bar on the board and their line on the history chart begin from the start that they began the season on. They have no line until they've played.
+- New limits only have to fit the starts that people are on now. If they leave out the one that a bar begins from, it's cut off at the end of its track.
 - A game moves starts by the limits that apply when it's confirmed, even if they've only just changed.
 - A season can't end while a game is open.
 - A start can be from 1 to 9,999, and a step from 1 to 999.

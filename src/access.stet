@@ -179,8 +179,15 @@ pub fn State.has_open_games(self, _viewer: Viewer, season: Int) -> Bool {
 // ## Starts
 
 pub fn State.start(self, viewer: Viewer, season: Int, player_id: Str) -> Start {
-  opening = @season(viewer, season).limits.opening
-  @starts.get((season, player_id))?.start else opening
+  first = @first_start(viewer, season, player_id)
+  @starts.get((season, player_id))?.start else first
+}
+
+// The start that a player begins a season on.
+pub fn State.first_start(self, viewer: Viewer, season: Int, player_id: Str) -> Start {
+  limits = @season(viewer, season).limits
+  if not limits.carries_starts { return limits.opening }
+  @starts.get((season - 1, player_id))?.start else limits.opening
 }
 
 // The start of everyone who has played a confirmed game, by their id.
@@ -206,4 +213,10 @@ pub fn State.starts_would_fit(self, _viewer: Viewer, season: Int, limits: Limits
 
   prove every key: (Int, Text) { @starts.row(key)?.start == @saved_start(key.0, key.1) }
   @starts.all().under(season).values().all(moved => limits.allow(moved.start))
+}
+
+// A carried start stops counting once a game has moved it.
+pub fn State.carried_starts_would_fit(self, viewer: Viewer, season: Int, limits: Limits) -> Bool {
+  @moved_starts(viewer, season - 1)
+    .all((id, start) => limits.allow(start) or @starts.has((season, id)))
 }

@@ -29,6 +29,7 @@ pub data Limits {
   win_step: Step,
   loss_step: Step,
   finish: Finish = :any_dart,
+  carries_starts: Bool = false,
 }
   where shortest <= opening <= longest,
     "The opening start has to be between the shortest and the longest."

@@ -46,6 +46,36 @@ pub fn regular(name: Str) -> TestClient { invited(name).0 }
 pub fn landlord_called(name: Str) -> TestClient { invited(name, :landlord).0 }
 pub fn id_of(person: TestClient) -> Text { person.send(Server.account.me()).id }
 
+pub data Pub {
+  lee: TestClient,
+  ann: TestClient,
+  bo: TestClient,
+  cy: TestClient,
+  di: TestClient,
+  ed: TestClient,
+}
+
+// Winter has ended with Ann on 151, Bo on 81, Cy on 131 and Di on 86. Ed didn't play, and nor did
+// Lee, the landlord.
+pub fn after_winter() -> Pub {
+  lee = open_season()
+  _ = lee.send(Server.account.rename(Edit.of("Landlord", "Lee")))
+  (ann, bo, cy, di) = (regular("Ann"), regular("Bo"), regular("Cy"), regular("Di"))
+  for _ in 0..2 { beat(ann, bo) }
+  beat(cy, di)
+  lee.send(Server.seasons.end(1))
+  Pub { lee, ann, bo, cy, di, ed: regular("Ed") }
+}
+
+pub const level_spring = Limits { ..test_limits, opening: 111 }
+pub const carried_spring = Limits { ..level_spring, carries_starts: true }
+
+pub fn in_spring(limits: Limits = carried_spring) -> Pub {
+  inn = after_winter()
+  _ = open_season("Spring", limits)
+  inn
+}
+
 // A game that a test plays by calling the server. The home side throws first.
 pub data Fixture { id: Text, home: TestClient, away: TestClient }
 

@@ -120,7 +120,7 @@ pub State is saved_state.Stored {
 
     kept_starts = tx.keeps_rule(
       "a start changes only when that player's game is confirmed",
-      starts_wait_for_confirmation(before, after) and openings_stay_fixed(before, after),
+      starts_wait_for_confirmation(before, after) and first_starts_stay_fixed(before, after),
     )
     proved require kept_starts
 
@@ -135,7 +135,9 @@ pub State is saved_state.Stored {
   fn invariants(before: State, after: State, edit checks: saved_state.Checks) {
     kept_limits = checks.keeps_rule(
       "every start is within its season's limits",
-      new_starts_fit(before, after) and new_limits_fit(before, after),
+      new_starts_fit(before, after)
+        and new_limits_fit(before, after)
+        and carried_starts_fit(before, after),
     )
     proved require kept_limits
 

@@ -36,6 +36,7 @@ export mutation open(user: User, now: Now, edit db: State, terms: Terms) {
     fail calls.invalid("A season is already running. End that one first.")
   }
 
+  check_carrying(db, viewer, db.season_count(viewer) + 1, terms.limits)
   season = Season { name: terms.name, limits: terms.limits, opened: now }
   db.add_season(season)
 }
@@ -66,10 +67,17 @@ export mutation change(user: User, edit db: State, number: Int, typed: Edit<Term
     fail calls.invalid("The opening start can't change once the season's first challenge is made.")
   }
 
+  if terms.limits.carries_starts != season.limits.carries_starts and db.has_games(viewer, number) {
+    fail calls.invalid(
+      "Whether starts are carried over can't change once the season's first challenge is made."
+    )
+  }
+
   if not db.starts_would_fit(viewer, number, terms.limits) {
     fail calls.invalid("Someone's start is already outside those limits. Only a game can move it.")
   }
 
+  check_carrying(db, viewer, number, terms.limits)
   db.put_season(number, Season { ..season, name: terms.name, limits: terms.limits })
   terms
 }
@@ -97,6 +105,19 @@ fn unfinished_season(db: State, viewer: Viewer, number: Int) -> Season {
   season = db.season(viewer, number)
   if season.ended is not none { fail calls.invalid("{season.name} has already ended.") }
   season
+}
+
+fn check_carrying(db: State, viewer: Viewer, number: Int, limits: Limits) {
+  if not limits.carries_starts { return }
+  if number == 1 {
+    fail calls.invalid("The first season has no starts to carry over.")
+  }
+
+  if not db.carried_starts_would_fit(viewer, number, limits) {
+    fail calls.invalid(
+      "Someone's carried start would be outside those limits. Widen them to fit it."
+    )
+  }
 }
 
 spec fn has_terms(season: Season, terms: Terms) -> Bool {

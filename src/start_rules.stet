@@ -2,8 +2,14 @@
 part of state
 
 fn State.start_for(self, game: Game, side: Side) -> Start? {
-  if @starts.get((game.season, game.players.get(side))) is some(moved) { return moved.start }
-  @seasons.get(game.season)?.limits.opening
+  player_id = game.players.get(side)
+  if @starts.get((game.season, player_id)) is some(moved) { return moved.start }
+  limits = (try @seasons.get(game.season)).limits
+  if limits.carries_starts and @starts.get((game.season - 1, player_id)) is some(carried) {
+    return carried.start
+  }
+
+  limits.opening
 }
 
 fn has_current_starts(after: State, game: Game) -> Bool {
@@ -23,11 +29,12 @@ fn starts_wait_for_confirmation(before: State, after: State) -> Bool {
   })
 }
 
-// Changing the opening start would change the start of everyone who has yet to play.
-fn openings_stay_fixed(before: State, after: State) -> Bool {
+// Changing either of these would change the starts of those who have yet to play.
+fn first_starts_stay_fixed(before: State, after: State) -> Bool {
   after.seasons.all_changes(before.seasons, (number, was, now) => {
     was is none
-      or was?.limits.opening == now?.limits.opening
+      or (was?.limits.opening == now?.limits.opening
+        and was?.limits.carries_starts == now?.limits.carries_starts)
       or after.games.count_by(it => it.season, number) == 0
   })
 }
@@ -56,6 +63,16 @@ fn new_limits_fit(before: State, after: State) -> Bool {
     (some(earlier), some(season)) = (was, now) else return true
     season.limits == earlier.limits
       or after.starts.all().under(number).values().all(moved => is_within(season.limits, moved))
+  })
+}
+
+fn carried_starts_fit(before: State, after: State) -> Bool {
+  after.seasons.all_changes(before.seasons, (number, was, now) => {
+    season = now else return true
+    if not season.limits.carries_starts or was?.limits == season.limits { return true }
+    after.starts.all().under(number - 1).to_list().all(((key, carried)) => {
+      after.starts.has((number, key.1)) or is_within(season.limits, carried)
+    })
   })
 }
 

@@ -70,7 +70,8 @@ pub type State {
   // By id, which sorts them in the order that they began.
   games: store.Table<Text, Game, store.InMemory, GameIndexes> = store.Table(),
 
-  // By season and player. Someone with no confirmed game has no row, and is on the opening start.
+  // By season and player. Someone with no confirmed game has no row, and is on their `first_start`.
+  // So a start that's carried over has none either, and can't lead a season.
   starts: store.Table<(Int, Text), MovedStart> = store.Table(),
 }
 

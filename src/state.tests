@@ -455,3 +455,55 @@ test "every start is within its season's limits" {
   expect not before.allows("lou", db => db.edit_limits(limits => { limits.longest = 320 }))
   expect not before.allows("lou", db => db.edit_limits(limits => { limits.shortest = 282 }))
 }
+
+// ## Carrying starts over
+
+fn spring(limits: Limits = handicap.usual_limits) -> Season {
+  Season { ..winter(), name: "Spring", limits: Limits { ..limits, carries_starts: true } }
+}
+
+// Ann ended Winter on 321 and Bo on 281. Cy didn't play.
+fn pub_after_winter() -> State {
+  var sample = pub_after([180, 0, 121])
+  sample.confirm_anns_win("bo")
+  sample.end_winter()
+  sample
+}
+
+fn State.carry_starts(edit self, carries_starts: Bool) {
+  _ = @seasons.update(2, season => { season.limits.carries_starts = carries_starts })
+}
+
+fn pub_in_spring(carries_starts: Bool) -> State {
+  var sample = pub_after_winter()
+  sample.put_season(2, spring())
+  sample.carry_starts(carries_starts)
+  sample
+}
+
+fn ann_against_cy(anns_start: Start) -> Game {
+  Game { ..challenge("ann", "cy"), season: 2, leg: leg_after(anns_start, 301, []) }
+}
+
+test "a game begins from a carried start just if the season carries starts over" {
+  (carries_starts, start) = (each(false, true), Start(each(301, 321)))
+  expect pub_in_spring(carries_starts)
+      .allows("ann", db => db.add_game("new", ann_against_cy(start)))
+    == (carries_starts == (start == 321))
+}
+
+test "whether starts are carried over is fixed by the season's first challenge" {
+  was_carrying = each(false, true)
+  var before = pub_in_spring(was_carrying)
+  expect before.allows("lou", db => db.carry_starts(not was_carrying))
+  before.add_game("new", ann_against_cy(if was_carrying { 321 } else { 301 }))
+  expect not before.allows("lou", db => db.carry_starts(not was_carrying))
+}
+
+test "a carried start is within its season's limits" {
+  (shortest, longest) = (Start(each(281, 282)), Start(each(320, 321)))
+  season = spring(Limits { ..handicap.usual_limits, shortest, longest })
+  before = each(pub_after_winter(), pub_in_spring(false), pub_in_spring(true))
+  expect before.allows("lou", db => db.put_season(2, season))
+    == (shortest == 281 and longest == 321)
+}

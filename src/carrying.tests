@@ -1,0 +1,157 @@
+// Seasons that carry starts over from the one before.
+import calls { Edit }
+import tasks
+import server/scenarios { TestClient }
+import ./account { signed_in }
+import ./board
+import ./handicap { Limits }
+import ./helpers {
+  after_winter, beat, carried_spring, challenged, change_limits, game_after, id_of, in_spring,
+  level_spring, open_season, refusal, regular, test_limits,
+}
+import ./main { play }
+import ./moves
+import ./people
+import ./seasons { Terms }
+import ./standings
+import ./games
+
+with scenarios
+
+const nothing_to_carry = "The first season has no starts to carry over."
+const wouldnt_fit = "Someone's carried start would be outside those limits. Widen them to fit it."
+
+const is_fixed =
+  "Whether starts are carried over can't change once the season's first challenge is made."
+
+fn spring(limits: Limits) -> Terms { Terms { name: "Spring", limits } }
+
+// Returns why the edit is refused, or "" if it isn't.
+fn change_spring(caller: TestClient, was: Limits, now: Limits) -> Text {
+  typed = Edit.of(spring(was), spring(now))
+  _ = caller.send(Server.seasons.change(2, typed)) catch error { return error.message }
+  ""
+}
+
+fn starts(person: TestClient) -> Text {
+  person.send(Server.board.regulars())
+    .map(one => "{one.name} {one.start else panic("no season is running")}")
+    .join(", ")
+}
+
+test "those who played last season begin where they ended it, and the rest on the opening start" {
+  play(() => {
+    lee = in_spring().lee
+    _ = regular("Flo")
+    expect starts(lee) == "Ann 151, Bo 81, Cy 131, Di 86, Ed 111, Flo 111, Lee 111"
+  })
+}
+
+test "a carried start is moved by the usual step, and is carried again only if it has been" {
+  play(() => {
+    inn = in_spring()
+    fixture = game_after(inn.bo, inn.cy, [])
+    expect fixture.left() == (81, 131) and fixture.try_throw(81) == ""
+    scores = fixture.details().summary.scores
+    expect scores.home.next_start == 111 and scores.away.next_start == 116
+    inn.cy.send(Server.moves.confirm(fixture.seen()))
+    expect starts(inn.lee) == "Ann 151, Bo 111, Cy 116, Di 86, Ed 111, Lee 111"
+
+    inn.lee.send(Server.seasons.end(2))
+    _ = open_season("Summer", Limits { ..carried_spring, opening: 101 })
+    expect starts(inn.lee) == "Ann 101, Bo 111, Cy 116, Di 101, Ed 101, Lee 101"
+  })
+}
+
+test "a carried start decides who needs a double" {
+  play(() => {
+    inn = in_spring(Limits { ..carried_spring, finish: :double_from(131) })
+    fixture = game_after(inn.cy, inn.ed, [130, 110])
+    scores = fixture.details().summary.scores
+    expect scores.home.needs_double and not scores.away.needs_double
+    expect (scores.home.start, scores.away.start) == (131, 111) and fixture.left() == (131, 1)
+  })
+}
+
+test "the landlord can correct the choice until the first challenge, even one that's withdrawn" {
+  play(() => {
+    inn = in_spring(level_spring)
+    expect starts(inn.lee) == "Ann 111, Bo 111, Cy 111, Di 111, Ed 111, Lee 111"
+    expect change_spring(inn.ann, level_spring, carried_spring) == "Only the landlord can do that."
+    expect change_spring(inn.lee, level_spring, carried_spring) == ""
+    expect starts(inn.lee) == "Ann 151, Bo 81, Cy 131, Di 86, Ed 111, Lee 111"
+    corrected = Limits { ..carried_spring, opening: 121 }
+    expect change_spring(inn.lee, carried_spring, corrected) == ""
+    expect starts(inn.lee) == "Ann 151, Bo 81, Cy 131, Di 86, Ed 121, Lee 121"
+
+    inn.ann.send(Server.moves.call_off(challenged(inn.ann, inn.ed).seen()))
+    expect change_spring(inn.lee, corrected, Limits { ..corrected, carries_starts: false })
+      == is_fixed
+    expect change_spring(inn.lee, corrected, Limits { ..corrected, win_step: 20 }) == ""
+    expect starts(inn.lee) == "Ann 151, Bo 81, Cy 131, Di 86, Ed 121, Lee 121"
+  })
+}
+
+test "the first season can't be opened with starts carried over, or changed to carry them" {
+  play(() => {
+    (lee, limits) = (signed_in("landlord"), Limits { ..test_limits, carries_starts: true })
+    expect refusal(lee, Server.seasons.open(Terms { name: "Winter", limits })) == nothing_to_carry
+    expect lee.send(Server.standings.latest()) is none
+    _ = open_season()
+    expect change_limits(lee, limits) == nothing_to_carry
+  })
+}
+
+test "terms that would leave a carried start outside the limits are refused" {
+  play(() => {
+    inn = after_winter()
+    tight =
+      each(Limits { ..carried_spring, longest: 150 }, Limits { ..carried_spring, shortest: 82 })
+    expect refusal(inn.lee, Server.seasons.open(spring(tight))) == wouldnt_fit
+    level = Limits { ..tight, carries_starts: false }
+    inn.lee.send(Server.seasons.open(spring(level)))
+    expect change_spring(inn.lee, level, tight) == wouldnt_fit
+
+    // The box and the limits are judged together.
+    expect change_spring(inn.lee, level, carried_spring) == ""
+    expect change_spring(inn.lee, carried_spring, tight) == wouldnt_fit
+    expect change_spring(inn.lee, carried_spring, level) == ""
+
+    // Someone who's barred can be let back in, on the start that they carried.
+    for person in [inn.ann, inn.bo] {
+      inn.lee.send(Server.people.set_disabled(id_of(person), true))
+    }
+
+    expect change_spring(inn.lee, level, tight) == wouldnt_fit
+  })
+}
+
+test "the limits needn't fit a carried start once a game has moved it" {
+  play(() => {
+    inn = in_spring()
+    beat(inn.bo, inn.ann)
+    tight = Limits { ..carried_spring, shortest: 86, longest: 136 }
+    expect change_spring(inn.lee, carried_spring, Limits { ..tight, shortest: 87 }) == wouldnt_fit
+    expect change_spring(inn.lee, carried_spring, tight) == ""
+  })
+}
+
+test "if the first challenge and the choice come together, the game goes by the one that stands" {
+  set_time_limit(2m)
+  play(() => {
+    inn = in_spring(level_spring)
+    ed_id = id_of(inn.ed)
+    (game_id, changing) = simulate(
+      only: [],
+      () => tasks.all(
+        () => inn.ann.send(Server.moves.challenge(ed_id, :home)),
+        () => change_spring(inn.lee, level_spring, carried_spring),
+      ),
+    )
+
+    expect changing is "" or changing == is_fixed
+    start = if changing == "" { 151 } else { 111 }
+    expect inn.ann.send(Server.games.details(game_id)).summary.scores.home.start == start
+    expect starts(inn.lee).starts_with("Ann {start},")
+  })
+}

@@ -1,7 +1,8 @@
 // Seasons that carry starts over from the one before.
 import calls { Edit }
 import tasks
-import server/scenarios { TestClient }
+import test_tabs { css }
+import server/scenarios { becomes_true, TestClient }
 import ./account { signed_in }
 import ./board
 import ./handicap { Limits }
@@ -153,5 +154,74 @@ test "if the first challenge and the choice come together, the game goes by the 
     start = if changing == "" { 151 } else { 111 }
     expect inn.ann.send(Server.games.details(game_id)).summary.scores.home.start == start
     expect starts(inn.lee).starts_with("Ann {start},")
+  })
+}
+
+// ## The landlord's form
+
+const box = "Carry starts over"
+
+test "the first season's form has no box, before it opens or after" with test_tabs {
+  play(() => {
+    tab = signed_in("landlord").open_tab("/landlord")
+    expect tab.is_visible("Open the season") and not tab.is_visible(box)
+    tab.click("Open the season")
+    tab.click("Limits")
+    expect tab.is_visible("Save") and not tab.is_visible(box)
+  })
+}
+
+test "the landlord ticks the box, and the next season's form suggests the same" with test_tabs {
+  play(() => {
+    lee = after_winter().lee
+    tab = lee.open_tab("/landlord")
+    expect not tab.is_checked(box) and tab.screen().contains("Everyone begins")
+    tab.type("Opening start", "111")
+    tab.click(box)
+    expect not tab.screen().contains("Everyone begins")
+    tab.click("Open the season")
+    expect starts(lee) == "Ann 151, Bo 81, Cy 131, Di 86, Ed 111, Lee 111"
+
+    lee.send(Server.seasons.end(2))
+    tab.visit("/landlord")
+    expect tab.is_checked(box) and not tab.screen().contains("Everyone begins")
+    tab.click(box)
+    tab.click("Open the season")
+    expect not lee.send(Server.seasons.plan()).terms.limits.carries_starts
+  })
+}
+
+test "the box can be changed until the first challenge, and the steps after it" with test_tabs {
+  play(() => {
+    inn = in_spring(level_spring)
+    tab = inn.lee.open_tab("/landlord")
+    tab.click(box)
+    tab.type("Longest start", "141")
+    tab.click("Save")
+    expect tab.has_text(css("form"), wouldnt_fit)
+    tab.type("Longest start", "151")
+    tab.click("Save")
+    expect starts(inn.lee).starts_with("Ann 151,")
+
+    _ = challenged(inn.ann, inn.ed)
+    expect becomes_true(2s, () => tab.is_disabled(box))
+    tab.type("A win adds", "20")
+    tab.click("Save")
+    expect inn.lee.send(Server.seasons.plan()).terms.limits
+      == Limits { ..carried_spring, win_step: 20 }
+  })
+}
+
+test "a tick that the first challenge overtakes is refused, and can be taken off" with test_tabs {
+  play(() => {
+    inn = in_spring(level_spring)
+    tab = inn.lee.open_tab("/landlord")
+    tab.click(box)
+    _ = challenged(inn.ann, inn.ed)
+    expect becomes_true(2s, () => tab.is_disabled("Opening start"))
+    tab.click("Save")
+    expect tab.has_text(css("form"), is_fixed)
+    tab.click(box)
+    expect tab.is_disabled(box) and not tab.is_checked(box)
   })
 }

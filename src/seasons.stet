@@ -7,7 +7,7 @@ import ./state { as_landlord, is_landlord, Season, SeasonName, State, Viewer }
 pub data Terms { name: SeasonName, limits: Limits }
 
 // The running season's number and terms, or else a suggestion for the next one's.
-pub data Plan { running: Int? = none, terms: Terms, has_games: Bool = false }
+pub data Plan { running: Int? = none, terms: Terms, has_games: Bool = false, is_first: Bool }
 
 fn Terms.new(season: Season) -> Terms { Terms { name: season.name, limits: season.limits } }
 
@@ -15,12 +15,17 @@ export query plan(user: User, db: State) -> Plan {
   viewer = as_landlord(user)
   if db.running_season(viewer) is some(number) {
     terms = Terms(db.season(viewer, number))
-    return Plan { running: number, terms, has_games: db.has_games(viewer, number) }
+    return Plan {
+      running: number,
+      terms,
+      has_games: db.has_games(viewer, number),
+      is_first: number == 1,
+    }
   }
 
   count = db.season_count(viewer)
   limits = if count == 0 { handicap.usual_limits } else { db.season(viewer, count).limits }
-  Plan { terms: Terms { name: "Season {count + 1}", limits } }
+  Plan { terms: Terms { name: "Season {count + 1}", limits }, is_first: count == 0 }
 }
 
 export mutation open(user: User, now: Now, edit db: State, terms: Terms) {

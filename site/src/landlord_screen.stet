@@ -14,20 +14,20 @@ view LandlordScreen() at "/landlord" in Shell {
   <main class="flow narrow">
     if @plan.running is some(number) {
       <h1>"Run the season"</h1>
-      <TermsEditor number={number} terms={@plan.terms} has_games={@plan.has_games}/>
+      <TermsEditor number={number} terms={@plan.terms} has_games={@plan.has_games} is_first={@plan.is_first}/>
       <EndSeason number={number} name={@plan.terms.name}/>
     } else {
       <h1>"Open a season"</h1>
-      <NewSeasonForm suggested={@plan.terms}/>
+      <NewSeasonForm suggested={@plan.terms} is_first={@plan.is_first}/>
     }
   </main>
 }
 
-view NewSeasonForm(suggested: Terms) {
+view NewSeasonForm(suggested: Terms, is_first: Bool) {
   var draft = Draft<Terms>.blank().preset((edit terms) => terms.set(suggested))
 
   <form class="card" edits={edit @draft} key={1} on.submit={open_season(form)}>
-    <TermsFields terms={edit @draft} is_opening_fixed={false}/>
+    <TermsFields terms={edit @draft} is_first={is_first}/>
     <button class="primary">"Open the season"</button>
   </form>
 }
@@ -40,7 +40,7 @@ action open_season(terms: Terms) {
   router.push("/")
 }
 
-view TermsEditor(number: Int, terms: Terms, has_games: Bool) {
+view TermsEditor(number: Int, terms: Terms, has_games: Bool, is_first: Bool) {
   var draft = Draft.of(terms)
 
   <form
@@ -58,13 +58,15 @@ view TermsEditor(number: Int, terms: Terms, has_games: Bool) {
     // A field that's been typed in stays open, so that the landlord can put it back.
     <TermsFields
       terms={edit @draft}
+      is_first={is_first}
       is_opening_fixed={has_games and @draft.limits.opening.value() == terms.limits.opening}
+      is_carrying_fixed={has_games and @draft.limits.carries_starts.value() == terms.limits.carries_starts}
     />
     <button class="primary">"Save"</button>
   </form>
 }
 
-view TermsFields(edit terms: Draft<Terms>, is_opening_fixed: Bool) {
+view TermsFields(edit terms: Draft<Terms>, is_first: Bool, is_opening_fixed: Bool = false, is_carrying_fixed: Bool = false) {
   <Field label="Season's name" value={edit @terms.name} required/>
   <div class="side-by-side">
     <NumberField label="Shortest start" value={edit @terms.limits.shortest}/>
@@ -79,8 +81,19 @@ view TermsFields(edit terms: Draft<Terms>, is_opening_fixed: Bool) {
     <NumberField label="A win adds" value={edit @terms.limits.win_step}/>
     <NumberField label="A loss takes off" value={edit @terms.limits.loss_step}/>
   </div>
+  if not is_first {
+    <label>
+      <input type="checkbox" checked={edit @terms.limits.carries_starts} disabled={is_carrying_fixed}/>
+      "Carry starts over"
+    </label>
+  }
   <p class="muted">
-    "Everyone begins on the opening start, which is fixed once the first challenge is made."
+    if @terms.limits.carries_starts.value() == true {
+      "Whoever played last season begins on the start that they ended it on, and the rest on the opening start. "
+      "That and this choice are fixed once the first challenge is made."
+    } else {
+      "Everyone begins on the opening start, which is fixed once the first challenge is made."
+    }
   </p>
   <FinishFields finish={edit @terms.limits.finish}/>
 }

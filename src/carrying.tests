@@ -1,5 +1,4 @@
 // Seasons that carry starts over from the one before.
-import calls { Edit }
 import tasks
 import test_tabs { css }
 import server/scenarios { becomes_true, TestClient }
@@ -7,8 +6,8 @@ import ./account { signed_in }
 import ./board
 import ./handicap { Limits }
 import ./helpers {
-  after_winter, beat, carried_spring, challenged, change_limits, game_after, id_of, in_spring,
-  level_spring, open_season, refusal, regular, test_limits,
+  after_winter, beat, carried_spring, challenged, change_limits, change_spring, game_after, id_of,
+  in_spring, level_spring, open_season, refusal, regular, spring, test_limits,
 }
 import ./main { play }
 import ./moves
@@ -24,15 +23,6 @@ const wouldnt_fit = "Someone's carried start would be outside those limits. Wide
 
 const is_fixed =
   "Whether starts are carried over can't change once the season's first challenge is made."
-
-fn spring(limits: Limits) -> Terms { Terms { name: "Spring", limits } }
-
-// Returns why the edit is refused, or "" if it isn't.
-fn change_spring(caller: TestClient, was: Limits, now: Limits) -> Text {
-  typed = Edit.of(spring(was), spring(now))
-  _ = caller.send(Server.seasons.change(2, typed)) catch error { return error.message }
-  ""
-}
 
 fn starts(person: TestClient) -> Text {
   person.send(Server.board.regulars())

@@ -76,6 +76,15 @@ pub fn in_spring(limits: Limits = carried_spring) -> Pub {
   inn
 }
 
+pub fn spring(limits: Limits) -> Terms { Terms { name: "Spring", limits } }
+
+// Returns why the edit is refused, or "" if it isn't.
+pub fn change_spring(caller: TestClient, was: Limits, now: Limits) -> Text {
+  typed = Edit.of(spring(was), spring(now))
+  _ = caller.send(Server.seasons.change(2, typed)) catch error { return error.message }
+  ""
+}
+
 // A game that a test plays by calling the server. The home side throws first.
 pub data Fixture { id: Text, home: TestClient, away: TestClient }
 

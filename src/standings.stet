@@ -17,6 +17,7 @@ pub data Standing {
   key player_id: Text,
   name: Text,
   start: Int,
+  first_start: Int,    // the one that they began the season on
   place: Int? = none,  // Equal starts share a place, and someone who hasn't played has none.
   outcomes: List<Outcome> = [],
   first_confirmation_id: Text = "",
@@ -120,6 +121,7 @@ fn starts_and_places(db: State, viewer: Viewer, number: Int) -> Map<Text, Standi
         player_id: id,
         name,
         start: db.start(viewer, number, id),
+        first_start: db.first_start(viewer, number, id),
         place: place_of(starts, id),
       },
     )

@@ -66,7 +66,7 @@ data Scale { low: Int, opening: Int, high: Int }
 
 fn Scale.new(standings: Standings) -> Scale {
   opening: Int = standings.limits.opening
-  starts = standings.players.flat_map(player => player.outcomes.map(outcome => outcome.next_start))
+  starts = standings.players.filter(player => player.place is not none).flat_map(player => [player.first_start] + player.outcomes.map(outcome => outcome.next_start))
   Scale {
     low: min(starts.min() else opening, opening),
     opening,
@@ -86,7 +86,7 @@ fn Scale.marks(self) -> List<Int> {
 
 // A line is level through other people's games, and slopes across the player's own.
 fn line_for(player: Standing, game_count: Int, scale: Scale) -> Text {
-  var y = scale.high - scale.opening
+  var y = scale.high - player.first_start
   var points: Text = "0,{y}"
   for outcome in player.outcomes {
     points.add(" {outcome.number - 1},{y}")

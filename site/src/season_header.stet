@@ -1,4 +1,4 @@
-// A season's name and finish, and who leads it or won it.
+// A season's name and terms, and who leads it or won it.
 import icons { Icon }
 import locale
 import ../../src/handicap { Finish }
@@ -10,6 +10,7 @@ pub view SeasonHeader(standings: Standings) {
       <h1>{standings.season.name}</h1>
       <p>"{dates(standings.season)} · {standings.game_count.with_noun("game", "games")}"</p>
       <p class="finish">{describe(standings.limits.finish)}</p>
+      if standings.limits.carries_starts { <p>"Starts were carried over from the season before"</p> }
     </hgroup>
     if standings.season.lead is some(lead) {
       <p class="plaque">

@@ -1,4 +1,4 @@
-// The chart of everyone's starts. Each bar runs from the opening start to the player's own.
+// The chart of everyone's starts. Each bar runs from the player's first start to their current one.
 import ../../src/handicap { Limits }
 import ../../src/standings { Standing, Standings }
 
@@ -8,9 +8,7 @@ pub view StartsChart(standings: Standings, own_id: Str) {
   <div class="card stack">
     <hgroup>
       <h2>"Everyone's starts"</h2>
-      <p>
-        "From {limits.opening}, a win adds {limits.win_step} and a loss takes off {limits.loss_step}."
-      </p>
+      <p>{describe(limits)}</p>
     </hgroup>
     <div class="ladder">
       <ol>
@@ -24,8 +22,17 @@ pub view StartsChart(standings: Standings, own_id: Str) {
   </div>
 }
 
+fn describe(limits: Limits) -> Text {
+  steps = "win adds {limits.win_step} and a loss takes off {limits.loss_step}"
+  if limits.carries_starts {
+    "A {steps}. Anyone with no start to carry over begins on {limits.opening}."
+  } else {
+    "From {limits.opening}, a {steps}."
+  }
+}
+
 view Rung(player: Standing, limits: Limits, is_own: Bool) {
-  (from, to) = (percent_along(limits, limits.opening), percent_along(limits, player.start))
+  (from, to) = (percent_along(limits, player.first_start), percent_along(limits, player.start))
 
   <li
     class="rung"
@@ -39,7 +46,9 @@ view Rung(player: Standing, limits: Limits, is_own: Bool) {
     </span>
     <span class="name">"{player.name} "</span>
     <span class="track">
-      <i class="opening" style.left="{from}%"></i>
+      if limits.shortest <= player.first_start <= limits.longest {
+        <i class="opening" style.left="{from}%"></i>
+      }
       <i class="bar" style.left="{min(from, to)}%" style.width="{(to - from).abs()}%"></i>
       <i class="tip" style.left="{to}%"></i>
     </span>
@@ -48,8 +57,11 @@ view Rung(player: Standing, limits: Limits, is_own: Bool) {
   </li>
 }
 
-// How far a start is from the shortest that's allowed to the longest.
+// How far a start is from the shortest that's allowed to the longest. Once a game has moved a
+// carried start, new limits can leave that outside, and its bar then stops at the track's end.
 fn percent_along(limits: Limits, start: Int) -> Int {
+  if start < limits.shortest { return 0 }
+  if start > limits.longest { return 100 }
   span = limits.longest - limits.shortest
   if span == 0 { 50 } else { (start - limits.shortest) * 100 / span }
 }

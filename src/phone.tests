@@ -3,8 +3,13 @@
 import calls { Edit }
 import test_tabs { BrowserTab, css }
 import server/scenarios { TestClient }
+import ../share/darts { Total }
 import ./account { UserName }
-import ./helpers { beat, challenged, double_limits, game_after, open_season, regular }
+import ./handicap { Limits }
+import ./helpers {
+  beat, carried_spring, challenged, double_limits, Fixture, game_after, id_of, in_spring,
+  open_season, regular,
+}
 import ./main { play }
 import ./moves
 
@@ -127,5 +132,54 @@ test "cards that are one above another are the same width, on every screen that 
     }
 
     expect ragged == []
+  })
+}
+
+// How far down the page each of a side's chalked totals is.
+fn chalk_heights(tab: BrowserTab, side: Str) -> List<F64> {
+  tab.bounding_boxes(css("ol.{side} li b")).map(total => total.y)
+}
+
+test "each round's two turns are level, however many busts have their reasons shown" {
+  set_time_limit(5m)
+  play(() => {
+    inn = in_spring(Limits { ..carried_spring, finish: :double_from(131) })
+    fixture = game_after(inn.cy, inn.ed, [130, 110, 99, 0, 45, 0, 31, 0])
+    tab = inn.ed.open_tab("/games/{fixture.id}")
+    for width in widths {
+      tab.resize(width, 740)
+      expect tab.texts(css(".why"))
+        == ["it would leave 1", "it would go below zero", "it would leave 1"]
+      expect chalk_heights(tab, "home").size == 4
+      expect chalk_heights(tab, "home") == chalk_heights(tab, "away")
+
+      // A reason has room of its own, above the next round.
+      (reasons, next) = (tab.bounding_boxes(css(".why")), chalk_heights(tab, "home"))
+      expect reasons.all(reason => reason.height > 0.0)
+      expect reasons[0].y + reasons[0].height <= next[1]
+      expect reasons[1].y + reasons[1].height <= next[3]
+    }
+  })
+}
+
+test "rounds are level when the challenger throws second, and the last is half played" {
+  set_time_limit(5m)
+  play(() => {
+    (_, ann, bo) = (open_season(limits: double_limits), regular("Ann"), regular("Bo"))
+    fixture = Fixture {
+      id: ann.send(Server.moves.challenge(id_of(bo), :away)),
+      home: ann,
+      away: bo,
+    }
+
+    bo.send(Server.moves.accept(fixture.seen()))
+    for total in [140, 1, 100, 99, 0] { expect fixture.try_throw(Total(total)) == "" }
+    tab = ann.open_tab("/games/{fixture.id}")
+    for width in widths {
+      tab.resize(width, 740)
+      away = chalk_heights(tab, "away")
+      expect away.size == 3 and away[0] < away[1] < away[2]
+      expect chalk_heights(tab, "home") == away[..2]
+    }
   })
 }

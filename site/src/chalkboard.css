@@ -11,8 +11,9 @@
 .lit h2 { background: var(--brass); color: var(--slate) }
 .lit .left { color: var(--brass) }
 
-ol { margin: 0; padding: 0 0.5rem; list-style: none; font-size: clamp(1.1rem, 2vw, 1.4rem) }
-li { display: grid; grid-template-columns: 1fr 3.6rem 1fr; align-items: baseline; margin: 0; padding-block: 0.1rem }
+/* The two lists share a row for each round, so a bust's reason moves both down. */
+ol { display: grid; grid-template: subgrid / minmax(0, 1fr); margin: 0; padding: 0 0.5rem; list-style: none; font-size: clamp(1.1rem, 2vw, 1.4rem) }
+li { display: grid; grid-template-columns: 1fr 3.6rem 1fr; align-content: start; align-items: baseline; margin: 0; padding-block: 0.1rem }
 li b { text-align: end }
 li small { color: var(--faded-chalk); font-size: 0.8rem; text-align: center }
 .ton b { color: var(--brass) }

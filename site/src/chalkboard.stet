@@ -43,10 +43,11 @@ fn suggestion(score: Score) -> List<Text>? {
 
 pub view TurnSheet(game: Details) {
   if game.latest is none { return }
+  rounds = max(game.chalk.home.size, game.chalk.away.size)
   <div class="chalkboard halves">
     for side in Side.all {
       score = game.summary.scores.get(side)
-      <ol class={side.name} aria-label="{score.name}'s turns">
+      <ol class={side.name} style.grid-row="span {rounds}" aria-label="{score.name}'s turns">
         for i, line in game.chalk.get(side) key i { <TurnLine line={line} score={score}/> }
       </ol>
     }

@@ -90,7 +90,7 @@ view TermsFields(edit terms: Draft<Terms>, is_first: Bool, is_opening_fixed: Boo
   <p class="muted">
     if @terms.limits.carries_starts.value() == true {
       "Whoever played last season begins on the start that they ended it on, and the rest on the opening start. "
-      "That and this choice are fixed once the first challenge is made."
+      "The opening start and this choice are fixed once the first challenge is made."
     } else {
       "Everyone begins on the opening start, which is fixed once the first challenge is made."
     }
@@ -120,7 +120,7 @@ view NumberField(label: Str, ...Field) {<Field label={label} inputmode="numeric"
 view EndSeason(number: Int, name: Str) {
   <div class="card stack">
     <h2>"Call time"</h2>
-    <p class="muted">"Whoever has the longest start when the season ends is its champion."</p>
+    <p class="muted">"Of those who have played, whoever has the longest start when the season ends is its champion."</p>
     <button on.click={end_season(number, name)}>"End the season"</button>
   </div>
 }

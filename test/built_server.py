@@ -14,12 +14,12 @@ class Client:
         self.connection = http.client.HTTPConnection("127.0.0.1", os.environ["PORT"], timeout=30)
         self.headers = {"content-type": "application/json", "connection": "close"}
 
-    def call(self, path, **arguments):
+    def call(self, path, status=200, **arguments):
         self.connection.request("POST", f"/_calls/{path}", json.dumps(arguments), self.headers)
         reply = self.connection.getresponse()
         body = reply.read()
         self.connection.close()
-        assert reply.status == 200, (path, reply.status, body)
+        assert reply.status == status, (path, reply.status, body)
         if cookies := reply.headers.get_all("set-cookie"):
             self.headers["cookie"] = "; ".join(cookie.split(";")[0] for cookie in cookies)
         return json.loads(body)

@@ -43,7 +43,9 @@ fn suggestion(score: Score) -> List<Text>? {
 
 pub view TurnSheet(game: Details) {
   if game.latest is none { return }
+
   rounds = max(game.chalk.home.size, game.chalk.away.size)
+
   <div class="chalkboard halves">
     for side in Side.all {
       score = game.summary.scores.get(side)

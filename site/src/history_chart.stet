@@ -66,7 +66,9 @@ data Scale { low: Int, opening: Int, high: Int }
 
 fn Scale.new(standings: Standings) -> Scale {
   opening: Int = standings.limits.opening
-  starts = standings.players.filter(player => player.place is not none).flat_map(player => [player.first_start] + player.outcomes.map(outcome => outcome.next_start))
+  starts = standings.players
+    .filter(player => player.place is not none)
+    .flat_map(player => [player.first_start] + player.outcomes.map(outcome => outcome.next_start))
   Scale {
     low: min(starts.min() else opening, opening),
     opening,

@@ -14,7 +14,12 @@ view LandlordScreen() at "/landlord" in Shell {
   <main class="flow narrow">
     if @plan.running is some(number) {
       <h1>"Run the season"</h1>
-      <TermsEditor number={number} terms={@plan.terms} has_games={@plan.has_games} is_first={@plan.is_first}/>
+      <TermsEditor
+        number={number}
+        terms={@plan.terms}
+        has_games={@plan.has_games}
+        is_first={@plan.is_first}
+      />
       <EndSeason number={number} name={@plan.terms.name}/>
     } else {
       <h1>"Open a season"</h1>
@@ -60,13 +65,20 @@ view TermsEditor(number: Int, terms: Terms, has_games: Bool, is_first: Bool) {
       terms={edit @draft}
       is_first={is_first}
       is_opening_fixed={has_games and @draft.limits.opening.value() == terms.limits.opening}
-      is_carrying_fixed={has_games and @draft.limits.carries_starts.value() == terms.limits.carries_starts}
+      is_carrying_fixed={
+        has_games and @draft.limits.carries_starts.value() == terms.limits.carries_starts
+      }
     />
     <button class="primary">"Save"</button>
   </form>
 }
 
-view TermsFields(edit terms: Draft<Terms>, is_first: Bool, is_opening_fixed: Bool = false, is_carrying_fixed: Bool = false) {
+view TermsFields(
+  edit terms: Draft<Terms>,
+  is_first: Bool,
+  is_opening_fixed: Bool = false,
+  is_carrying_fixed: Bool = false,
+) {
   <Field label="Season's name" value={edit @terms.name} required/>
   <div class="side-by-side">
     <NumberField label="Shortest start" value={edit @terms.limits.shortest}/>
@@ -83,7 +95,11 @@ view TermsFields(edit terms: Draft<Terms>, is_first: Bool, is_opening_fixed: Boo
   </div>
   if not is_first {
     <label>
-      <input type="checkbox" checked={edit @terms.limits.carries_starts} disabled={is_carrying_fixed}/>
+      <input
+        type="checkbox"
+        checked={edit @terms.limits.carries_starts}
+        disabled={is_carrying_fixed}
+      />
       "Carry starts over"
     </label>
   }
@@ -120,7 +136,9 @@ view NumberField(label: Str, ...Field) {<Field label={label} inputmode="numeric"
 view EndSeason(number: Int, name: Str) {
   <div class="card stack">
     <h2>"Call time"</h2>
-    <p class="muted">"Of those who have played, whoever has the longest start when the season ends is its champion."</p>
+    <p class="muted">
+      "Of those who have played, whoever has the longest start when the season ends is its champion."
+    </p>
     <button on.click={end_season(number, name)}>"End the season"</button>
   </div>
 }

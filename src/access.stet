@@ -216,7 +216,16 @@ pub fn State.starts_would_fit(self, _viewer: Viewer, season: Int, limits: Limits
 }
 
 // A carried start stops counting once a game has moved it.
-pub fn State.carried_starts_would_fit(self, viewer: Viewer, season: Int, limits: Limits) -> Bool {
-  @moved_starts(viewer, season - 1)
-    .all((id, start) => limits.allow(start) or @starts.has((season, id)))
+pub fn State.carried_starts_would_fit(self, _viewer: Viewer, season: Int, limits: Limits) -> Bool {
+  claim result == every id: Text {
+    if @saved_start(season, id) is none and @start_before(season, id) is some(start) {
+      limits.shortest <= start <= limits.longest
+    }
+  }
+
+  prove every key: (Int, Text) { @starts.row(key)?.start == @saved_start(key.0, key.1) }
+  @starts.all()
+    .under(season - 1)
+    .to_list()
+    .all(((key, carried)) => limits.allow(carried.start) or @starts.has((season, key.1)))
 }

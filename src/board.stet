@@ -13,7 +13,7 @@ export query regulars(user: User, db: State) -> List<Regular> {
       and db.saved_season(db.latest_season()) is some(latest)
       and latest.ended is none {
     every shown in result {
-      shown.start == (db.saved_start(db.latest_season(), shown.id) else latest.limits.opening)
+      shown.start == db.stands_on(db.latest_season(), latest.limits, shown.id)
     }
   }
 

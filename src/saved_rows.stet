@@ -16,6 +16,23 @@ pub spec fn State.saved_start(self, season: Int, player_id: Text) -> Start? {
   @starts.row((season, player_id))?.start
 }
 
+pub spec fn State.start_before(self, season: Int, player_id: Text) -> Start? {
+  if season == Int.min_value() { none } else { @saved_start(season - 1, player_id) }
+}
+
+// What someone begins a season on, if it has these limits.
+pub spec fn State.begins_on(self, season: Int, limits: Limits, player_id: Text) -> Start {
+  if limits.carries_starts and @start_before(season, player_id) is some(ended_on) {
+    ended_on
+  } else {
+    limits.opening
+  }
+}
+
+pub spec fn State.stands_on(self, season: Int, limits: Limits, player_id: Text) -> Start {
+  @saved_start(season, player_id) else @begins_on(season, limits, player_id)
+}
+
 pub spec fn State.goes_by(self, player_id: Text, name: Text) -> Bool {
   name == (@players.row(player_id)?.name else "Someone who left")
 }
@@ -56,6 +73,12 @@ pub spec fn State.keeps_other_games(self, was: State, id: Text) -> Bool {
 pub spec fn State.keeps_all_but_player(self, was: State, id: Text) -> Bool {
   identical(self, State { ..was, players: @players })
     and every other: Text { other == id or @players.row(other) == was.players.row(other) }
+}
+
+pub spec fn State.keeps_all_but_season(self, was: State, number: Int) -> Bool {
+  identical(self, State { ..was, seasons: @seasons }) and every other: Int {
+    other == number or @seasons.row(other) == was.seasons.row(other)
+  }
 }
 
 pub spec fn is_let_in(user: User) -> Bool { user.role >= Role.regular.rank() }

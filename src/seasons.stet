@@ -29,7 +29,12 @@ export query plan(user: User, db: State) -> Plan {
 }
 
 export mutation open(user: User, now: Now, edit db: State, terms: Terms) {
-  claim succeeds == (is_landlord(user) and not (old db).is_in_season())
+  spec number = (old db).latest_season() + 1
+  claim succeeds
+    == (is_landlord(user)
+      and not (old db).is_in_season()
+      and can_begin(old db, number, terms.limits))
+  claim db.keeps_all_but_season(old db, number)
   claim if succeeds {
     db.is_in_season()
       and db.saved_season(db.latest_season()) is some(saved)
@@ -53,7 +58,8 @@ export mutation change(user: User, edit db: State, number: Int, typed: Edit<Term
     succeeds
         == (is_landlord(user)
           and was.ended is none
-          and moves_no_start(old db, number, was, asked.limits))
+          and moves_no_start(old db, number, was, asked.limits)
+          and can_begin(old db, number, asked.limits))
       and (fails
         or (db.saved_season(number) is some(saved)
           and saved.ended is none
@@ -63,6 +69,18 @@ export mutation change(user: User, edit db: State, number: Int, typed: Edit<Term
   claim if succeeds {
     (old db).saved_season(number) is some(was)
       and typed.over(Terms { name: was.name, limits: was.limits }) returns _
+  }
+
+  claim db.keeps_all_but_season(old db, number)
+
+  // Nobody is left outside the limits, and once play has begun nobody's start is moved.
+  claim if succeeds and (old db).saved_season(number) is some(was) {
+    every id: Text {
+      result.limits.shortest <= db.stands_on(number, result.limits, id) <= result.limits.longest
+    }
+      and (not db.has_begun(number) or every id: Text {
+        db.stands_on(number, result.limits, id) == (old db).stands_on(number, was.limits, id)
+      })
   }
 
   viewer = as_landlord(user)
@@ -129,9 +147,20 @@ spec fn has_terms(season: Season, terms: Terms) -> Bool {
   season.name == terms.name and season.limits == terms.limits
 }
 
+// Whether everyone who has yet to play would have a start to begin on that's within these limits.
+spec fn can_begin(db: State, number: Int, limits: Limits) -> Bool {
+  not (number == 1 and limits.carries_starts) and every id: Text {
+    if db.saved_start(number, id) is none {
+      limits.shortest <= db.begins_on(number, limits, id) <= limits.longest
+    }
+  }
+}
+
 // Whether everyone could keep their start if the season had these limits.
 spec fn moves_no_start(db: State, number: Int, season: Season, limits: Limits) -> Bool {
-  (limits.opening == season.limits.opening or not db.has_begun(number)) and every id: Text {
+  begins_alike = limits.opening == season.limits.opening
+    and limits.carries_starts == season.limits.carries_starts
+  (begins_alike or not db.has_begun(number)) and every id: Text {
     if db.saved_start(number, id) is some(start) { limits.shortest <= start <= limits.longest }
   }
 }

@@ -137,8 +137,8 @@ fn count_games(edit players: Map<Text, Standing>, games: [(Text, Game)]) {
   claim every id: Text { players.has(id) == (old players).has(id) }
   claim every id, now in players {
     (old players).get(id) is some(was)
-      and (now.player_id, now.name, now.start, now.place)
-        == (was.player_id, was.name, was.start, was.place)
+      and (now.player_id, now.name, now.start, now.first_start, now.place)
+        == (was.player_id, was.name, was.start, was.first_start, was.place)
   }
 
   for i, (_, game) in games {

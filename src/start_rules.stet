@@ -70,9 +70,19 @@ fn carried_starts_fit(before: State, after: State) -> Bool {
   after.seasons.all_changes(before.seasons, (number, was, now) => {
     season = now else return true
     if not season.limits.carries_starts or was?.limits == season.limits { return true }
-    after.starts.all().under(number - 1).to_list().all(((key, carried)) => {
-      after.starts.has((number, key.1)) or is_within(season.limits, carried)
-    })
+    not after.carries_a_start_outside(number, season.limits)
+  })
+}
+
+fn State.carries_a_start_outside(self, number: Int, limits: Limits) -> Bool {
+  claim result == any id: Text {
+    @saved_start(number, id) is none
+      and @start_before(number, id) is some(start)
+      and not limits.shortest <= start <= limits.longest
+  }
+
+  @starts.all().under(number - 1).to_list().any(((key, carried)) => {
+    not @starts.has((number, key.1)) and not is_within(limits, carried)
   })
 }
 

@@ -32,7 +32,7 @@ spec fn next_start(db: State, game: Game, side: Side) -> Int? {
   if game.stage is not :playing { return none }
   winner = try side_on_zero(game.leg)
   limits = (try db.saved_season(game.season)).limits
-  start = db.saved_start(game.season, game.players.get(side)) else limits.opening
+  start = db.stands_on(game.season, limits, game.players.get(side))
   moved = if side == winner { start + limits.win_step } else { start - limits.loss_step }
   min(max(moved, limits.shortest), limits.longest)
 }

@@ -32,13 +32,13 @@ pub spec fn is_true_heading(heading: Heading, db: State, number: Int) -> Bool {
 // season's saved starts.
 pub spec fn is_true_row(row: Standing, db: State, viewer: Viewer, number: Int) -> Bool {
   db.goes_by(row.player_id, row.name)
+    and db.saved_season(number) is some(season)
+    and row.first_start == db.begins_on(number, season.limits, row.player_id)
     and if db.saved_start(number, row.player_id) is some(own) {
       row.start == own
         and row.place == 1 + db.moved_starts(viewer, number).count((_, other) => other > own)
     } else {
-      db.saved_season(number) is some(season)
-        and row.start == season.limits.opening
-        and row.place is none
+      row.start == row.first_start and row.place is none
     }
 }
 

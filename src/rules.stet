@@ -129,6 +129,12 @@ pub State is saved_state.Stored {
       all_edited_games(before, after, (_, game) => moves_both_starts(before, after, game)),
     )
     proved require kept_steps
+
+    keeps_ended_starts = ended_seasons_keep_starts(before, after)
+    tx.guard_rule("a season that has ended keeps its starts", keeps_ended_starts)
+    if not tx.skips_proof {
+      proved require if before.has_no_game_left_open() { keeps_ended_starts }
+    }
   }
 
   // A release also tests these on the rows that it starts with.
@@ -148,6 +154,17 @@ pub State is saved_state.Stored {
       }),
     )
     proved require kept_ending
+
+    // This and the last keep true what the proof about an ended season's starts rests on.
+    opens_no_late_game = after.games.all_changes(before.games, (_, _, now) => {
+      game = now else return true
+      not game.is_open() or after.seasons.get(game.season)?.ended is none
+    })
+
+    checks.guard_rule("no game is open in a season that has ended", opens_no_late_game)
+    proved require if before.has_no_game_left_open() and checks.have_passed() {
+      after.has_no_game_left_open()
+    }
   }
 }
 

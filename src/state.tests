@@ -358,6 +358,13 @@ test "a season doesn't end while a game is open" {
   expect pub_after([], :called_off("bo")).allows("lou", db => db.end_winter())
 }
 
+test "no game is open in a season that has ended" {
+  var before = pub_after([60])
+  before.end_winter()
+  expect not before.allows("bo", db => db.edit_game(game => game.throw(45)))
+  expect before.allows("lou", db => db.edit_game(game => game.move_to(:called_off("lou"))))
+}
+
 // ## Finishing
 
 // Ann needs a double, and is to throw with 121 left.
@@ -506,4 +513,17 @@ test "a carried start is within its season's limits" {
   before = each(pub_after_winter(), pub_in_spring(false), pub_in_spring(true))
   expect before.allows("lou", db => db.put_season(2, season))
     == (shortest == 281 and longest == 321)
+}
+
+test "a season that has ended keeps its starts, even if a game in it were somehow still open" {
+  var before = pub_after([180, 0, 121])
+  expect before.allows("bo", db => db.confirm_anns_win("bo"))
+  before.end_winter()
+  expect not before.allows("bo", db => db.confirm_anns_win("bo"))
+}
+
+test "a carried start isn't saved as though it had been played for" {
+  expect not pub_in_spring(true).allows("lou", db => {
+    db.starts.put((2, "ann"), MovedStart { start: 321, game_id: "game" })
+  })
 }

@@ -1,6 +1,7 @@
 #!/usr/bin/env python3
 """Plays a long season through the built server, kills it, and checks the standings after a restart.
 
+It then carries the starts over to a second season, and plays on.
 The starts, points and finishes that it expects come from its own count.
 GAMES sets the season's length.
 """
@@ -69,16 +70,16 @@ def play_game(thrower, watcher, dice):
     loser.start = max(loser.start - LIMITS["loss_step"], LIMITS["shortest"])
 
 
-def check_standings(landlord, players):
+def check_standings(landlord, players, season, games):
     began = time.monotonic()
     standings = landlord.call("standings/latest")
-    print(f"The standings of {GAMES} games took {(time.monotonic() - began) * 1000:.0f} ms.")
+    print(f"The standings of {games} games took {(time.monotonic() - began) * 1000:.0f} ms.")
 
     rows = standings["players"]
     shown = {row["player_id"]: (row["start"], row["points"], row.get("best_finish")) for row in rows}
     assert shown == {one.id: (one.start, one.points, one.best_finish) for one in [landlord, *players]}
     assert standings["season"]["lead"]["start"] == max(player.start for player in players)
-    assert len(landlord.call("games/results", season=1)) == GAMES
+    assert len(landlord.call("games/results", season=season)) == games
 
 
 server = start_server()
@@ -96,7 +97,18 @@ try:
     server.wait()
     server = start_server()
     wait_for_log(r"ready \d+")
-    check_standings(landlord, players)
+    check_standings(landlord, players, 1, GAMES)
+
+    landlord.call("seasons/end", number=1)
+    winter = landlord.call("standings/of_season", number=1)
+    landlord.call("seasons/open", terms={"name": "Spring", "limits": limits | {"carries_starts": True}})
+    for player in players:
+        player.points, player.best_finish = 0, None
+    for _ in range(GAMES // 10):
+        play_game(*dice.sample(players, 2), dice)
+
+    check_standings(landlord, players, 2, GAMES // 10)
+    assert landlord.call("standings/of_season", number=1) == winter
 finally:
     server.kill()
     server.wait()

@@ -1,5 +1,6 @@
 // What becomes of an invitation when its sender stops being a landlord.
 import calls { ExportCall }
+import tasks
 import test_tabs { css }
 import server/scenarios { anonymous, becomes_true, checkpoint, kill, start, TestClient }
 import ./account { joined, mailed_code, signed_in }
@@ -79,5 +80,138 @@ test "demoting a landlord withdraws the invitations that they sent last, after a
     lee.send(Server.people.set_role(id_of(mo), :regular))
     expect not accepts(max) and not accepts(first_nia) and accepts(nia)
     expect on_board(lee) == ["Landlord", "Mo", "Nia"]
+  })
+}
+
+test "an invitation that's sent as its sender is barred or demoted doesn't outlive that" {
+  set_time_limit(2m)
+  play(() => {
+    (lee, mo) = (signed_in("landlord"), landlord_called("Mo"))
+    ousting =
+      each(Server.people.set_disabled(id_of(mo), true), Server.people.set_role(id_of(mo), :regular))
+    (_, told) = simulate(
+      only: [],
+      () => tasks.all(() => refusal(mo, inviting("Max", :landlord)), () => refusal(lee, ousting)),
+    )
+    expect told == "" and listed(lee) == ["Landlord", "Mo"]
+  })
+}
+
+test "if a link is followed as its sender is barred, the account stays just if the link worked" {
+  set_time_limit(2m)
+  play(() => {
+    (lee, mo) = (signed_in("landlord"), landlord_called("Mo"))
+    (max, barring) = (invite(mo, "Max", :regular), Server.people.set_disabled(id_of(mo), true))
+    (is_in, told) =
+      simulate(only: [], () => tasks.all(() => accepts(max), () => refusal(lee, barring)))
+    expect told == "" and listed(lee).has("Max") == is_in
+  })
+}
+
+// ## Against a model
+
+// Mo and Pat begin as landlords. Max and Nia begin with no account.
+type Who = mo | pat | max | nia
+type Guest = Who where it is :max | :nia
+
+// The first landlord makes every change that doesn't name a sender.
+type Step =
+  | send(sender: Who, guest: Guest, role: Role)
+  | send_as_first(Guest, Role)
+  | accept(Guest)
+  | withdraw(Guest)
+  | set_role(Who, Role)
+  | set_barred(Who, Bool)
+  | restart
+
+type Steps = List<Step> where it.size <= 10
+
+// `sender` is none for the first landlord.
+data Link { code: Text, sender: Who? }
+data Account { role: Role, is_barred: Bool = false, link: Link? = none }
+
+// `dead_codes` are from the links that have been replaced or withdrawn.
+data Model { accounts: Map<Who, Account> = Map(), dead_codes: List<Text> = [] }
+
+fn Model.is_landlord(self, who: Who) -> Bool {
+  @accounts.get(who) is some(account)
+    and account.role is :landlord
+    and not account.is_barred
+    and account.link is none
+}
+
+fn Model.forget(edit self, who: Who) {
+  if @accounts.swap_remove(who)?.link is some(link) { @dead_codes.push(link.code) }
+}
+
+fn Model.send(edit self, sender: Who?, guest: Who, role: Role) {
+  if sender is some(who) and not @is_landlord(who) { return }
+  if @accounts.get(guest) is some(account) and (account.link is none or account.is_barred) {
+    return
+  }
+
+  code = invite(signed_in(sender?.name else "landlord"), guest.name, role)
+  @forget(guest)
+  @accounts[guest] = Account { role, link: Link { code, sender } }
+}
+
+fn Model.take_step(edit self, lee: TestClient, step: Step) {
+  match step {
+    :send(sender, guest, role) => @send(sender, guest, role)
+    :send_as_first(guest, role) => @send(none, guest, role)
+    :accept(guest) => {
+      edit account = @accounts.get(guest) else return
+      if account.is_barred { return }
+      if account.link.take() is some(link) { expect accepts(link.code) }
+    }
+    :withdraw(guest) => {
+      if @accounts.get(guest)?.link is none { return }
+      lee.send(Server.people.withdraw(account_id(lee, guest)))
+      @forget(guest)
+    }
+    :set_role(who, role) => {
+      edit account = @accounts.get(who) else return
+      lee.send(Server.people.set_role(account_id(lee, who), role))
+      account.role = role
+    }
+    :set_barred(who, is_barred) => {
+      edit account = @accounts.get(who) else return
+      lee.send(Server.people.set_disabled(account_id(lee, who), is_barred))
+      account.is_barred = is_barred
+    }
+    :restart => {
+      kill()
+      start([])
+    }
+  }
+
+  for who in Who.all {
+    if @accounts.get(who)?.link?.sender is some(sender) and not @is_landlord(sender) {
+      @forget(who)
+    }
+  }
+}
+
+fn account_id(lee: TestClient, who: Who) -> Text {
+  everyone = lee.send(Server.people.list())
+  copy (everyone.first_where(person => person.name == who.name) else panic("not listed")).id
+}
+
+test "a link works just while whoever sent it last has stayed a landlord" (steps: Steps) {
+  set_time_limit(5m)
+  play(() => {
+    lee = signed_in("landlord")
+    var model = Model {}
+    for who in [Who.mo, Who.pat] {
+      _ = landlord_called(who.name)
+      model.accounts[who] = Account { role: :landlord }
+    }
+
+    opening = [Step.send(:mo, :max, :landlord), Step.send(:pat, :nia, :regular)]
+    for step in opening + steps + [Step.accept(:max), Step.accept(:nia)] {
+      model.take_step(lee, step)
+      expect model.dead_codes.all(code => not accepts(code))
+      expect listed(lee)[1..] == model.accounts.keys().map(who => Text(who.name)).sorted()
+    }
   })
 }

@@ -12,6 +12,7 @@
 - A **landlord** is a regular who also runs the seasons, lets people in, and can confirm, call off or take back the latest turn of anyone else's game, even another landlord's.
 - A landlord can close any open game, by confirming it or calling it off, so a season can always be ended.
 - Only a landlord sees email addresses.
+- An invitation lets nobody in once its sender has been barred or demoted. README.md says which older ones that leaves out.
 - Nobody takes a name that differs from another only in capitals, spacing or invisible characters.
 - Anyone can change their own name. Only a landlord changes someone else's, and doing so changes nothing else.
 
@@ -59,6 +60,8 @@
 - Their suggested way out ends on a double, in as few darts as possible. Among those it prefers to set up with singles and trebles, which don't include the 25, and then not to end on the Bull.
 - A best finish is a player's highest winning turn in that season's confirmed games, with or without a double.
 - Turns and challenges have no limit. The landlord can bar whoever abuses that.
+- Barring or demoting a landlord withdraws every unused invitation that they sent, whatever its role, and frees its name and address. Lifting the bar, or making them a landlord again, brings none back.
+- An invitation that was sent again belongs to whoever sent it last. Changing its role or its name under People doesn't change whose it is.
 - A player's name has to have something visible in it, and no character that controls how text is drawn.
 - A look-alike letter, such as a Cyrillic A, makes a different name. A newcomer may learn that a name is taken.
 - A landlord can rename anyone under People, even another landlord, a newcomer, or someone who's invited or barred. The usual rules for names apply.

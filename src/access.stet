@@ -41,6 +41,14 @@ pub fn State.player(self, _landlord: Staff, id: Str) -> Player {
   @players.get(id) else fail calls.not_found("There's no such person.")
 }
 
+// The ids of those who have yet to use an invitation that this person sent.
+pub fn State.invited_by(self, _landlord: Staff, sender_id: Str) -> List<Text> {
+  @invitations.all()
+    .to_list()
+    .filter(((_, sent)) => sent.sender_id == sender_id)
+    .map(((id, _)) => id)
+}
+
 // A player's row only goes if their invitation is withdrawn.
 fn State.player_name(self, id: Str) -> UserName { @players.get(id)?.name else "Someone who left" }
 

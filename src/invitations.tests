@@ -130,7 +130,7 @@ type Steps = List<Step> where it.size <= 10
 data Link { code: Text, sender: Who? }
 data Account { role: Role, is_barred: Bool = false, link: Link? = none }
 
-// `dead_codes` are from the links that have been replaced or withdrawn.
+// `dead_codes` are from the links that should no longer work.
 data Model { accounts: Map<Who, Account> = Map(), dead_codes: List<Text> = [] }
 
 fn Model.is_landlord(self, who: Who) -> Bool {
@@ -161,7 +161,7 @@ fn Model.take_step(edit self, lee: TestClient, step: Step) {
     :send_as_first(guest, role) => @send(none, guest, role)
     :accept(guest) => {
       edit account = @accounts.get(guest) else return
-      if account.is_barred { return }
+      if account.link is some(sent) and @dead_codes.has(sent.code) { return }
       if account.link.take() is some(link) { expect accepts(link.code) }
     }
     :withdraw(guest) => {
@@ -178,6 +178,9 @@ fn Model.take_step(edit self, lee: TestClient, step: Step) {
       edit account = @accounts.get(who) else return
       lee.send(Server.people.set_disabled(account_id(lee, who), is_barred))
       account.is_barred = is_barred
+
+      // Barring someone who's invited ends their own link, though they stay invited.
+      if is_barred and account.link is some(link) { @dead_codes.push(link.code) }
     }
     :restart => {
       kill()

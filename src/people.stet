@@ -65,6 +65,7 @@ Invitation is backend.Change {
     member = password_reset.invite(edit tx, @email, members.as_staff(staff), database)
     members.set_role(edit tx, member.id, @role.rank(), members.as_staff(staff), database)
     db.set_name(member.id, @name)
+    db.put_invitation(member.id, staff)
     update_board(edit db, tx, member.id)
   }
 }
@@ -72,7 +73,13 @@ Invitation is backend.Change {
 // Removes someone who hasn't accepted, which ends their link and frees their address.
 export mutation withdraw(staff: Staff, edit db: State, edit tx: Tx, id: Text) {
   members.withdraw_invitation(edit tx, id, members.as_staff(staff), database)
+  db.remove_invitation(id)
   db.remove_player(id)
+}
+
+// Otherwise a landlord who's barred or demoted could come back by a link to another address.
+fn withdraw_all_from(staff: Staff, edit db: State, edit tx: Tx, sender_id: Str) {
+  for id in db.invited_by(staff, sender_id) { withdraw(staff, edit db, edit tx, id) }
 }
 
 // This takes no Tx, so it can't reach the account, which has their role and any bar.
@@ -101,6 +108,7 @@ const renamed_meanwhile = "Their name has changed since you began. Cancel, and b
 
 export mutation set_role(staff: Staff, edit db: State, edit tx: Tx, id: Text, role: Role) {
   members.set_role(edit tx, id, role.rank(), members.as_staff(staff), database)
+  if role is not :landlord { withdraw_all_from(staff, edit db, edit tx, id) }
   update_board(edit db, tx, id)
 }
 
@@ -114,6 +122,7 @@ export mutation set_disabled(
 ) {
   if is_disabled {
     members.disable(edit tx, id, members.as_staff(staff), database)
+    withdraw_all_from(staff, edit db, edit tx, id)
   } else {
     members.enable(edit tx, id, members.as_staff(staff), database)
   }

@@ -1,5 +1,5 @@
 // The rules that every change has to follow, whichever mutation makes it. A change that breaks one
-// saves nothing, and `stet prove` shows that no mutation can.
+// saves nothing, and for each `proved require`, `stet prove` shows that no mutation can.
 part of state
 
 pub State is saved_state.Stored {
@@ -9,7 +9,7 @@ pub State is saved_state.Stored {
 
   fn rules(before: State, after: State, edit tx: Tx) {
     // A new table won't compile until it's listed here, as a reminder to give it rules.
-    State { players: _, seasons: _, games: _, starts: _ } = after
+    State { players: _, invitations: _, seasons: _, games: _, starts: _ } = after
 
     kept_players = tx.keeps_rule(
       "only the landlord lets people in, or changes someone else's name",
@@ -22,6 +22,12 @@ pub State is saved_state.Stored {
       new_names_are_free(before, after),
     )
     proved require kept_names
+
+    // This reads the accounts themselves, so it's checked but not proved.
+    tx.guard_rule(
+      "an unused invitation is from a landlord who isn't barred",
+      after.invitations.all().values().all(sent => is_serving_landlord(tx, sent.sender_id)),
+    )
 
     kept_landlord = tx.keeps_rule(
       "only the landlord opens, changes or ends a season",
@@ -169,6 +175,10 @@ pub State is saved_state.Stored {
 }
 
 fn is_by_landlord(tx: Tx) -> Bool { tx.role >= Role.landlord.rank() }
+
+fn is_serving_landlord(tx: Tx, id: Str) -> Bool {
+  tx.members.get(id) is some(member) and member.role >= Role.landlord.rank() and not member.disabled
+}
 
 fn changes_only_own_name(before: State, after: State, tx: Tx) -> Bool {
   after.players.all_changes(before.players, (id, was, now) => {

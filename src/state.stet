@@ -34,6 +34,8 @@ PlayerIndexes is store.Indexes<Text, Player> {
   }
 }
 
+data Invitation { sender_id: Text }
+
 pub type SeasonName = Text
   where not unicode.trim(it).is_empty() and it.char_count() <= 40,
     "Enter a name of up to 40 characters."
@@ -63,6 +65,10 @@ data MovedStart { start: Start, game_id: Text }
 pub type State {
   // By account id.
   players: store.Table<Text, Player, store.InMemory, PlayerIndexes> = store.Table(),
+
+  // Who last sent each unused invitation, by the id of the account that it's for. Those that were
+  // sent before this was kept have no row.
+  invitations: store.Table<Text, Invitation> = store.Table(),
 
   // By number, from 1.
   seasons: store.Table<Int, Season> = store.Table(),
@@ -122,6 +128,12 @@ pub fn State.set_regular(edit self, id: Str, is_regular: Bool) {
 }
 
 pub fn State.remove_player(edit self, id: Str) { @players.remove(id) }
+
+pub fn State.put_invitation(edit self, id: Str, sender: Staff) {
+  @invitations.put(id, Invitation { sender_id: sender.id })
+}
+
+pub fn State.remove_invitation(edit self, id: Str) { @invitations.remove(id) }
 
 pub fn State.add_season(edit self, take season: Season) {
   @seasons.insert(@seasons.size() + 1, season)

@@ -39,6 +39,21 @@ test "only the landlord lets people in, or changes someone else's name" {
   expect not before.allows(each("di", "ann"), db => db.players.put("di", let_in))
 }
 
+test "an unused invitation is from a landlord who isn't barred" {
+  (role, is_barred) = (each(Role.regular, Role.landlord), each(false, true))
+  var tx = saved_state.fake_tx("lou", Moment.epoch(), Role.landlord.rank())
+  mo = members.add_account(edit tx, "mo@example.com", members.no_password(), database)
+  members.set_role(edit tx, mo.id, role.rank(), members.allowed_by_app(), database)
+  if is_barred {
+    members.disable(edit tx, mo.id, members.allowed_by_app(), database)
+  }
+
+  var db = State {}
+  db.invitations.put("max", Invitation { sender_id: mo.id })
+  saved_state.run_rules(db, db, edit tx)
+  expect (tx.broken_rule is none) == (role is :landlord and not is_barred)
+}
+
 // ## Names
 
 test "nobody takes a name that reads the same as someone else's" {

@@ -147,6 +147,68 @@ test "if the first challenge and the choice come together, the game goes by the 
   })
 }
 
+// ## Seasons with no confirmed game
+
+fn summer(limits: Limits = carried_spring) -> Terms { Terms { name: "Summer", limits } }
+
+// What the board and a season's screen say about where its starts came from.
+fn said_of_carrying(person: TestClient, number: Int) -> List<Text> {
+  ["/", "/seasons/{number}"]
+    .flat_map(address => person.open_tab(address).texts(css("main header p")))
+    .filter(line => line.contains("carried"))
+}
+
+test "starts are carried across seasons in which the tick was missed" with test_tabs {
+  play(() => {
+    (inn, number) = (after_winter(), each(3, 4))
+    for empty in 2..number {
+      _ = open_season("Spring", level_spring)
+      inn.ann.send(Server.moves.call_off(challenged(inn.ann, inn.bo).seen()))
+      if empty == 2 {
+        expect change_spring(inn.lee, level_spring, carried_spring) == is_fixed
+      }
+
+      inn.lee.send(Server.seasons.end(empty))
+    }
+
+    tight = summer(Limits { ..carried_spring, longest: 150 })
+    expect refusal(inn.lee, Server.seasons.open(tight)) == wouldnt_fit
+    inn.lee.send(Server.seasons.open(summer()))
+    expect starts(inn.lee) == "Ann 151, Bo 81, Cy 131, Di 86, Ed 111, Lee 111"
+    expect inn.ed.send(Server.standings.of_season(number)).players.all(row => row.place is none)
+    expect said_of_carrying(inn.ed, number)
+      == List.filled(2, Text("Starts were carried over from Winter"))
+    expect game_after(inn.ann, inn.bo, []).left() == (151, 81)
+  })
+}
+
+test "starts come from the latest season with a game, and from no earlier one" with test_tabs {
+  play(() => {
+    inn = in_spring(test_limits)
+    beat(inn.bo, inn.cy)
+    inn.lee.send(Server.seasons.end(2))
+    inn.lee.send(Server.seasons.open(summer()))
+    expect starts(inn.lee) == "Ann 111, Bo 131, Cy 86, Di 111, Ed 111, Lee 111"
+    expect said_of_carrying(inn.ed, 3)
+      == List.filled(2, Text("Starts were carried over from Spring"))
+  })
+}
+
+test "if no season has had a game, no screen says that starts are carried" with test_tabs {
+  play(() => {
+    (lee, _) = (open_season(), regular("Ann"))
+    lee.send(Server.seasons.end(1))
+    lee.send(Server.seasons.open(summer()))
+    expect starts(lee) == "Ann 111, Landlord 111"
+    for address in ["/", "/seasons/2"] {
+      expect not lee.open_tab(address).screen().contains("carr")
+    }
+
+    form = lee.open_tab("/landlord")
+    expect form.is_checked(box) and not form.screen().contains("Whoever played")
+  })
+}
+
 // ## The landlord's form
 
 const box = "Carry starts over"

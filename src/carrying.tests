@@ -1,4 +1,5 @@
 // Seasons that carry starts over from the one before.
+import calls { Edit }
 import tasks
 import test_tabs { css }
 import server/scenarios { becomes_true, TestClient }
@@ -206,6 +207,47 @@ test "if no season has had a game, no screen says that starts are carried" with 
 
     form = lee.open_tab("/landlord")
     expect form.is_checked(box) and not form.screen().contains("Whoever played")
+  })
+}
+
+// A season's box is ticked as it opens, or by an edit, or never.
+type Tick = at_opening | afterward | missed
+type Play = nothing | withdrawn_challenge | win(winner: Seat, loser: Seat)
+type Seat = Int where 0 <= it < 3
+type Seasons = List<(Tick, Play)> where it.size <= 6
+
+test "a season with no confirmed game makes no difference to what's carried" (drawn: Seasons) {
+  set_time_limit(5m)
+  play(() => {
+    (lee, players) = (open_season(), ["Ann", "Bo", "Cy"].map(name => regular(name)))
+    beat(players[0], players[1])
+    lee.send(Server.seasons.end(1))
+
+    // What the latest season with a game left each player on, if they played in it.
+    var kept: List<Int?> = [131, 86, none]
+    for i, (tick, played) in drawn {
+      (level, carried) = (spring(level_spring), spring(carried_spring))
+      lee.send(Server.seasons.open(if tick is :at_opening { carried } else { level }))
+      if tick is :afterward {
+        _ = lee.send(Server.seasons.change(i + 2, Edit.of(level, carried)))
+      }
+
+      first = kept.map(start => if tick is :missed { 111 } else { start else 111 })
+      expect starts(lee) == "Ann {first[0]}, Bo {first[1]}, Cy {first[2]}, Landlord 111"
+      match played {
+        :win(winner, loser) if winner != loser => {
+          beat(players[winner], players[loser])
+          kept = [none, none, none]
+          kept[winner] = min(first[winner] + 30, 151)
+          kept[loser] = max(first[loser] - 15, 81)
+        }
+        :withdrawn_challenge =>
+          lee.send(Server.moves.call_off(challenged(players[0], players[1]).seen()))
+        else => {}
+      }
+
+      lee.send(Server.seasons.end(i + 2))
+    }
   })
 }
 

@@ -16,6 +16,17 @@ pub spec fn State.saved_start(self, season: Int, player_id: Text) -> Start? {
   @starts.row((season, player_id))?.start
 }
 
+pub spec fn State.was_played(self, season: Int) -> Bool {
+  any id: Text { @saved_start(season, id) is not none }
+}
+
+// Whether `earlier` is the latest season before this one that has a confirmed game.
+pub spec fn State.is_latest_played(self, earlier: Int, season: Int) -> Bool {
+  1 <= earlier < season
+    and @was_played(earlier)
+    and every between: Int { not (earlier < between < season and @was_played(between)) }
+}
+
 pub spec fn State.start_before(self, season: Int, player_id: Text) -> Start? {
   if season == Int.min_value() { none } else { @saved_start(season - 1, player_id) }
 }

@@ -41,6 +41,8 @@ export mutation open(user: User, now: Now, edit db: State, terms: Terms) {
       and has_terms(saved, terms)
   }
 
+  claim if succeeds and terms.limits.carries_starts { loses_no_handicap(db, number, terms.limits) }
+
   viewer = as_landlord(user)
   if db.running_season(viewer) is not none {
     fail calls.invalid("A season is already running. End that one first.")
@@ -72,6 +74,11 @@ export mutation change(user: User, edit db: State, number: Int, typed: Edit<Term
   }
 
   claim db.keeps_all_but_season(old db, number)
+  claim if succeeds
+      and result.limits.carries_starts
+      and (old db).saved_season(number)?.limits.carries_starts == false {
+    loses_no_handicap(db, number, result.limits)
+  }
 
   // Nobody is left outside the limits, and once play has begun nobody's start is moved.
   claim if succeeds and (old db).saved_season(number) is some(was) {
@@ -152,6 +159,18 @@ spec fn can_begin(db: State, number: Int, limits: Limits) -> Bool {
   not (number == 1 and limits.carries_starts) and every id: Text {
     if db.saved_start(number, id) is none {
       limits.shortest <= db.begins_on(number, limits, id) <= limits.longest
+    }
+  }
+}
+
+// Whether everyone begins where the latest season with a game left them, however many have come
+// since, and on the opening start if they didn't play in it.
+spec fn loses_no_handicap(db: State, number: Int, limits: Limits) -> Bool {
+  every earlier: Int {
+    if db.is_latest_played(earlier, number) {
+      every id: Text {
+        db.begins_on(number, limits, id) == (db.saved_start(earlier, id) else limits.opening)
+      }
     }
   }
 }

@@ -1,8 +1,5 @@
 # Notes
 
-## Open questions
-- What if a start that would be carried over is outside the new season's limits? The ticket says that the player begins on it, and a rule below says that every start is within the limits. For now those terms are refused, even if that player is barred, and the landlord widens the limits or unticks the box. The other choice is to move the start to the nearest limit.
-
 ## Rules that must always hold
 
 ### Who may see and do what
@@ -41,9 +38,11 @@
 ### Starts and seasons
 - From a season's first challenge on, a start changes only when that player's game is confirmed, and once for each game.
 - A win raises a start by the landlord's step, and a loss lowers it, as far as the limits allow.
-- Every start is within its season's limits, even a carried one. So opening or changing a season is refused if it would leave one outside.
+- Every start is within its season's limits, even a carried one. So opening or changing a season is refused if it would leave one outside, even if that player is barred.
 - Only the landlord opens a season, sets its limits and its finish, chooses whether it carries starts over, or ends it.
 - One season runs at a time, and one that has ended never changes. Carrying its starts over changes nothing in it.
+- A season with no confirmed game makes no difference to the starts that a new season carries over.
+- Data that's already saved opens with every start, name and ended season's result as it was.
 - The champion is whoever has the longest start when the season ends. If several have it, they share the title.
 - Nobody leads or wins a season without a confirmed game in it, whatever start they carried over.
 
@@ -67,11 +66,13 @@
 - A landlord can rename anyone under People, even another landlord, a newcomer, or someone who's invited or barred. The usual rules for names apply.
 - That edit is refused if the name is no longer the one that the landlord began from.
 - An old name is free at once, and every screen shows the new one, in ended seasons too.
-- If a season carries starts over, whoever played a confirmed game in the season just before begins on the start that they ended it on. Everyone else begins on the opening start, as all do in any other season.
+- If a season carries starts over, they come from the latest earlier season that has a confirmed game. Whoever played one in it begins on the start that they ended it on. Everyone else begins on the opening start, as all do in any other season.
+- A season that was saved as carrying starts from an empty one goes on carrying none. Until its first challenge, saving it unticked and then ticked again carries them by the rule above.
 - A carried start is the player's start in every way. Nothing else is carried, and they have no place until they've played a confirmed game.
 - The opening start and the choice to carry starts over can be corrected until the season's first challenge, even one that's withdrawn. Correcting the opening start leaves carried starts alone.
 - The first season doesn't offer to carry starts over, and refuses to. A later one suggests the last season's choice. Seasons that were saved before there was a choice carry nothing.
-- The board and the season's screen say when starts were carried over, and no screen then says that everyone began on the opening start.
+- The board and the season's screen name the season that starts were carried from, and no screen then says that everyone began on the opening start. If none was carried, no screen says that any were, even if the box is ticked.
+- While the box is ticked, the landlord's form names the season that it carries starts from, or says that there are none to carry.
 - A player's bar on the board and their line on the history chart begin from the start that they began the season on. They have no line until they've played.
 - New limits only have to fit the starts that people are on now. If they leave out the one that a bar begins from, it's cut off at the end of its track.
 - A game moves starts by the limits that apply when it's confirmed, even if they've only just changed.

@@ -1,4 +1,4 @@
-// Seasons that carry starts over from the one before.
+// Seasons that carry starts over from an earlier one.
 import calls { Edit }
 import tasks
 import test_tabs { css }
@@ -279,6 +279,8 @@ test "the landlord ticks the box, and the next season's form suggests the same" 
     lee.send(Server.seasons.end(2))
     tab.visit("/landlord")
     expect tab.is_checked(box) and not tab.screen().contains("Everyone begins")
+    expect tab.screen()
+      .contains("Whoever played in Winter begins on the start that they ended it on")
     tab.click(box)
     tab.click("Open the season")
     expect not lee.send(Server.seasons.plan()).terms.limits.carries_starts

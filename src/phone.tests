@@ -12,6 +12,7 @@ import ./helpers {
 }
 import ./main { play }
 import ./moves
+import ./seasons
 
 with scenarios, test_tabs
 
@@ -103,6 +104,18 @@ test "every screen fits a phone, with the widest names that are allowed" {
     }
 
     expect too_wide == []
+  })
+}
+
+test "the screens that name where starts came from fit a phone, with the widest season's name" {
+  set_time_limit(2m)
+  play(() => {
+    landlord = open_season("W".repeat(40))
+    beat(regular("Ann"), regular("Bo"))
+    landlord.send(Server.seasons.end(1))
+    _ = open_season("Spring", carried_spring)
+    tab = on_phone(landlord, each("/", "/seasons/2", "/landlord"))
+    expect tab.screen().contains("W".repeat(40)) and not tab.overflows_horizontally(css("html"))
   })
 }
 

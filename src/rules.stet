@@ -130,6 +130,12 @@ pub State is saved_state.Stored {
     )
     proved require kept_starts
 
+    kept_sources = tx.keeps_rule(
+      "starts are carried over from the latest season that has a confirmed game",
+      sources_are_latest_played(before, after),
+    )
+    proved require kept_sources
+
     kept_steps = tx.keeps_rule(
       "confirming a game raises the winner's start and lowers the loser's",
       all_edited_games(before, after, (_, game) => moves_both_starts(before, after, game)),

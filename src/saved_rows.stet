@@ -27,8 +27,14 @@ pub spec fn State.is_latest_played(self, earlier: Int, season: Int) -> Bool {
     and every between: Int { not (earlier < between < season and @was_played(between)) }
 }
 
+// The season that this one takes its starts from, if its box is ticked.
+pub spec fn State.saved_source(self, season: Int) -> Int? {
+  if (try @saved_season(season)).carries_from is some(source) { return source }
+  if season == Int.min_value() { none } else { season - 1 }
+}
+
 pub spec fn State.start_before(self, season: Int, player_id: Text) -> Start? {
-  if season == Int.min_value() { none } else { @saved_start(season - 1, player_id) }
+  @saved_start(try @saved_source(season), player_id)
 }
 
 // What someone begins a season on, if it has these limits.

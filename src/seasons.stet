@@ -7,7 +7,14 @@ import ./state { as_landlord, is_landlord, Season, SeasonName, State, Viewer }
 pub data Terms { name: SeasonName, limits: Limits }
 
 // The running season's number and terms, or else a suggestion for the next one's.
-pub data Plan { running: Int? = none, terms: Terms, has_games: Bool = false, is_first: Bool }
+// `source_name` is the season that the box carries starts from, if there are any to carry.
+pub data Plan {
+  running: Int? = none,
+  terms: Terms,
+  has_games: Bool = false,
+  is_first: Bool,
+  source_name: Text?,
+}
 
 fn Terms.new(season: Season) -> Terms { Terms { name: season.name, limits: season.limits } }
 
@@ -20,12 +27,17 @@ export query plan(user: User, db: State) -> Plan {
       terms,
       has_games: db.has_games(viewer, number),
       is_first: number == 1,
+      source_name: db.source_name(viewer, number),
     }
   }
 
   count = db.season_count(viewer)
   limits = if count == 0 { handicap.usual_limits } else { db.season(viewer, count).limits }
-  Plan { terms: Terms { name: "Season {count + 1}", limits }, is_first: count == 0 }
+  Plan {
+    terms: Terms { name: "Season {count + 1}", limits },
+    is_first: count == 0,
+    source_name: db.source_name(viewer, count + 1),
+  }
 }
 
 export mutation open(user: User, now: Now, edit db: State, terms: Terms) {
@@ -48,8 +60,8 @@ export mutation open(user: User, now: Now, edit db: State, terms: Terms) {
     fail calls.invalid("A season is already running. End that one first.")
   }
 
-  check_carrying(db, viewer, db.season_count(viewer) + 1, terms.limits)
-  season = Season { name: terms.name, limits: terms.limits, opened: now }
+  carries_from = checked_source(db, viewer, db.season_count(viewer) + 1, terms.limits)
+  season = Season { name: terms.name, limits: terms.limits, opened: now, carries_from }
   db.add_season(season)
 }
 
@@ -107,8 +119,8 @@ export mutation change(user: User, edit db: State, number: Int, typed: Edit<Term
     fail calls.invalid("Someone's start is already outside those limits. Only a game can move it.")
   }
 
-  check_carrying(db, viewer, number, terms.limits)
-  db.put_season(number, Season { ..season, name: terms.name, limits: terms.limits })
+  carries_from = checked_source(db, viewer, number, terms.limits)
+  db.put_season(number, Season { ..season, name: terms.name, limits: terms.limits, carries_from })
   terms
 }
 
@@ -137,17 +149,21 @@ fn unfinished_season(db: State, viewer: Viewer, number: Int) -> Season {
   season
 }
 
-fn check_carrying(db: State, viewer: Viewer, number: Int, limits: Limits) {
-  if not limits.carries_starts { return }
-  if number == 1 {
+// Returns the season that these limits would carry starts from, or none if they don't carry them.
+fn checked_source(db: State, viewer: Viewer, number: Int, limits: Limits) -> Int? {
+  if not limits.carries_starts { return none }
+  if number <= 1 {
     fail calls.invalid("The first season has no starts to carry over.")
   }
 
-  if not db.carried_starts_would_fit(viewer, number, limits) {
+  source = db.source_for(viewer, number)
+  if not db.carried_starts_would_fit(viewer, number, source, limits) {
     fail calls.invalid(
       "Someone's carried start would be outside those limits. Widen them to fit it."
     )
   }
+
+  source
 }
 
 spec fn has_terms(season: Season, terms: Terms) -> Bool {
@@ -156,10 +172,24 @@ spec fn has_terms(season: Season, terms: Terms) -> Bool {
 
 // Whether everyone who has yet to play would have a start to begin on that's within these limits.
 spec fn can_begin(db: State, number: Int, limits: Limits) -> Bool {
-  not (number == 1 and limits.carries_starts) and every id: Text {
-    if db.saved_start(number, id) is none {
-      limits.shortest <= db.begins_on(number, limits, id) <= limits.longest
+  if not limits.carries_starts { return true }
+  number > 1 and every source: Int {
+    if would_carry_from(db, number, source) {
+      every id: Text {
+        if db.saved_start(number, id) is none and db.saved_start(source, id) is some(start) {
+          limits.shortest <= start <= limits.longest
+        }
+      }
     }
+  }
+}
+
+// While a season's box stays ticked, its starts go on coming from where they did.
+spec fn would_carry_from(db: State, number: Int, source: Int) -> Bool {
+  if db.saved_season(number)?.limits.carries_starts == true {
+    db.saved_source(number) == source
+  } else {
+    db.is_latest_played(source, number)
   }
 }
 

@@ -32,7 +32,13 @@ pub data Lead { names: List<Text>, start: Int }
 
 pub data Heading { key number: Int, name: Text, opened: Moment, ended: Moment?, lead: Lead? }
 
-pub data Standings { season: Heading, limits: Limits, game_count: Int, players: List<Standing> }
+pub data Standings {
+  season: Heading,
+  limits: Limits,
+  carried_from: Text?,  // the name of the season that starts came from, if any did
+  game_count: Int,
+  players: List<Standing>,
+}
 
 // The season that's running, or else the last to end.
 export query latest(user: User, db: State) -> Standings? {
@@ -75,9 +81,11 @@ fn work_out(db: State, viewer: Viewer, number: Int) -> Standings {
   games = db.confirmed_games(viewer, number)
   var players = starts_and_places(db, viewer, number)
   count_games(edit players, games)
+  limits = db.season(viewer, number).limits
   Standings {
     season: heading(db, viewer, number),
-    limits: db.season(viewer, number).limits,
+    limits,
+    carried_from: if limits.carries_starts { db.source_name(viewer, number) } else { none },
     game_count: games.size,
     players: ranked(players),
   }

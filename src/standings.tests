@@ -298,7 +298,7 @@ test "a season's champion and results stay as they were while the next is played
 
 // ## Starts that were carried over
 
-const were_carried = "Starts were carried over from the season before"
+const were_carried = "Starts were carried over from Winter"
 
 test "carried starts are shown with no places, figures or leader, and last season is as it was" {
   play(() => {

@@ -4,12 +4,13 @@ part of state
 fn State.start_for(self, game: Game, side: Side) -> Start? {
   player_id = game.players.get(side)
   if @starts.get((game.season, player_id)) is some(moved) { return moved.start }
-  limits = (try @seasons.get(game.season)).limits
-  if limits.carries_starts and @starts.get((game.season - 1, player_id)) is some(carried) {
+  season = try @seasons.get(game.season)
+  if season.limits.carries_starts
+      and @starts.get((season.source(game.season), player_id)) is some(carried) {
     return carried.start
   }
 
-  limits.opening
+  season.limits.opening
 }
 
 fn has_current_starts(after: State, game: Game) -> Bool {
@@ -39,7 +40,33 @@ fn first_starts_stay_fixed(before: State, after: State) -> Bool {
   })
 }
 
-// The next season may have carried these over, and reads them from here.
+// Ticking the box chooses the latest season that has starts, and that stands while it's ticked.
+fn sources_are_latest_played(before: State, after: State) -> Bool {
+  after.seasons.all_changes(before.seasons, (number, was, now) => {
+    season = now else return true
+    if not season.limits.carries_starts { return true }
+    source = season.source(number)
+    if was is some(earlier) and earlier.limits.carries_starts {
+      return source == earlier.source(number)
+    }
+
+    1 <= source < number
+      and (source == 1 or after.has_starts(source))
+      and not after.has_starts_between(source, number)
+  })
+}
+
+fn State.has_starts_between(self, earlier: Int, later: Int) -> Bool {
+  claim result == any between: Int { earlier < between < later and @was_played(between) }
+
+  for between in earlier + 1..later {
+    if @has_starts(between) { return true }
+  }
+
+  false
+}
+
+// A later season may have carried these over, and reads them from here.
 fn ended_seasons_keep_starts(before: State, after: State) -> Bool {
   after.starts.all_changes(before.starts, (key, _, _) => before.seasons.get(key.0)?.ended is none)
 }
@@ -86,18 +113,18 @@ fn carried_starts_fit(before: State, after: State) -> Bool {
   after.seasons.all_changes(before.seasons, (number, was, now) => {
     season = now else return true
     if not season.limits.carries_starts or was?.limits == season.limits { return true }
-    not after.carries_a_start_outside(number, season.limits)
+    not after.carries_a_start_outside(number, season.source(number), season.limits)
   })
 }
 
-fn State.carries_a_start_outside(self, number: Int, limits: Limits) -> Bool {
+fn State.carries_a_start_outside(self, number: Int, source: Int, limits: Limits) -> Bool {
   claim result == any id: Text {
     @saved_start(number, id) is none
-      and @start_before(number, id) is some(start)
+      and @saved_start(source, id) is some(start)
       and not limits.shortest <= start <= limits.longest
   }
 
-  @starts.all().under(number - 1).to_list().any(((key, carried)) => {
+  @starts.all().under(source).to_list().any(((key, carried)) => {
     not @starts.has((number, key.1)) and not is_within(limits, carried)
   })
 }

@@ -40,7 +40,17 @@ pub type SeasonName = Text
   where not unicode.trim(it).is_empty() and it.char_count() <= 40,
     "Enter a name of up to 40 characters."
 
-pub data Season { name: SeasonName, limits: Limits, opened: Moment, ended: Moment? = none }
+pub data Season {
+  name: SeasonName,
+  limits: Limits,
+  opened: Moment,
+  ended: Moment? = none,
+  carries_from: Int? = none,
+}
+
+// The season whose starts this one takes, if its limits carry them over. Those that were saved
+// without `carries_from` took them from the one just before, even if nobody had played in it.
+fn Season.source(self, number: Int) -> Int { @carries_from else number - 1 }
 
 data GameIndexes {
   season: store.Index<Int>,

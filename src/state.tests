@@ -522,6 +522,29 @@ test "whether starts are carried over is fixed by the season's first challenge" 
   expect not before.allows("lou", db => db.carry_starts(not was_carrying))
 }
 
+test "starts are carried over from the latest season that has a confirmed game" {
+  var before = pub_after_winter()
+  before.put_season(2, Season { ..winter(), ended: Moment.epoch() })
+  if each(false, true) { before.put_season(3, winter()) }
+  carries_from: Int? = each(none, some(0), some(1), some(2), some(3))
+  expect before.allows("lou", db => db.put_season(3, Season { ..spring(), carries_from }))
+    == (carries_from == 1)
+
+  // One that was saved as carrying from the empty season has to go on doing so.
+  before.put_season(3, spring())
+  expect before.allows("lou", db => db.put_season(3, Season { ..spring(), carries_from }))
+    == (carries_from is none or carries_from == 2)
+}
+
+test "the first season's starts are passed over once a later one has some" {
+  var before = pub_after_winter()
+  before.put_season(2, Season { ..winter(), ended: Moment.epoch() })
+  before.starts.put((2, "cy"), MovedStart { start: 321, game_id: "game" })
+  source = each(1, 2)
+  expect before.allows("lou", db => db.put_season(3, Season { ..spring(), carries_from: source }))
+    == (source == 2)
+}
+
 test "a carried start is within its season's limits" {
   (shortest, longest) = (Start(each(281, 282)), Start(each(320, 321)))
   season = spring(Limits { ..handicap.usual_limits, shortest, longest })

@@ -48,10 +48,22 @@ pub spec fn is_longest_first(rows: [Standing]) -> Bool {
   }
 }
 
+// A season is named just if someone's start was carried over, and it's the one that that came from.
+spec fn is_true_source(shown: Standings, db: State, number: Int) -> Bool {
+  if shown.limits.carries_starts
+      and db.saved_source(number) is some(source)
+      and db.was_played(source) {
+    shown.carried_from == db.saved_season(source)?.name
+  } else {
+    shown.carried_from is none
+  }
+}
+
 // Everyone who has played is listed, and nobody twice.
 pub spec fn are_true_standings(shown: Standings, db: State, viewer: Viewer, number: Int) -> Bool {
   is_true_heading(shown.season, db, number)
     and db.saved_season(number)?.limits == shown.limits
+    and is_true_source(shown, db, number)
     and every row in shown.players { is_true_row(row, db, viewer, number) }
     and is_longest_first(shown.players)
     and shown.players.all_distinct(row => row.player_id)

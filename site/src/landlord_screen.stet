@@ -19,20 +19,25 @@ view LandlordScreen() at "/landlord" in Shell {
         terms={@plan.terms}
         has_games={@plan.has_games}
         is_first={@plan.is_first}
+        source_name={@plan.source_name}
       />
       <EndSeason number={number} name={@plan.terms.name}/>
     } else {
       <h1>"Open a season"</h1>
-      <NewSeasonForm suggested={@plan.terms} is_first={@plan.is_first}/>
+      <NewSeasonForm
+        suggested={@plan.terms}
+        is_first={@plan.is_first}
+        source_name={@plan.source_name}
+      />
     }
   </main>
 }
 
-view NewSeasonForm(suggested: Terms, is_first: Bool) {
+view NewSeasonForm(suggested: Terms, is_first: Bool, source_name: Text?) {
   var draft = Draft<Terms>.blank().preset((edit terms) => terms.set(suggested))
 
   <form class="card" edits={edit @draft} key={1} on.submit={open_season(form)}>
-    <TermsFields terms={edit @draft} is_first={is_first}/>
+    <TermsFields terms={edit @draft} is_first={is_first} source_name={source_name}/>
     <button class="primary">"Open the season"</button>
   </form>
 }
@@ -45,7 +50,7 @@ action open_season(terms: Terms) {
   router.push("/")
 }
 
-view TermsEditor(number: Int, terms: Terms, has_games: Bool, is_first: Bool) {
+view TermsEditor(number: Int, terms: Terms, has_games: Bool, is_first: Bool, source_name: Text?) {
   var draft = Draft.of(terms)
 
   <form
@@ -64,6 +69,7 @@ view TermsEditor(number: Int, terms: Terms, has_games: Bool, is_first: Bool) {
     <TermsFields
       terms={edit @draft}
       is_first={is_first}
+      source_name={source_name}
       is_opening_fixed={has_games and @draft.limits.opening.value() == terms.limits.opening}
       is_carrying_fixed={
         has_games and @draft.limits.carries_starts.value() == terms.limits.carries_starts
@@ -76,6 +82,7 @@ view TermsEditor(number: Int, terms: Terms, has_games: Bool, is_first: Bool) {
 view TermsFields(
   edit terms: Draft<Terms>,
   is_first: Bool,
+  source_name: Text?,
   is_opening_fixed: Bool = false,
   is_carrying_fixed: Bool = false,
 ) {
@@ -105,7 +112,11 @@ view TermsFields(
   }
   <p class="muted">
     if @terms.limits.carries_starts.value() == true {
-      "Whoever played last season begins on the start that they ended it on, and the rest on the opening start. "
+      if source_name is some(source) {
+        "Whoever played in {source} begins on the start that they ended it on, and the rest on the opening start. "
+      } else {
+        "There are no starts to carry into this season, so everyone begins on the opening start. "
+      }
       "The opening start and this choice are fixed once the first challenge is made."
     } else {
       "Everyone begins on the opening start, which is fixed once the first challenge is made."

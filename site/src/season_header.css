@@ -1,3 +1,5 @@
+p { overflow-wrap: anywhere }
+
 .plaque {
   display: flex;
   gap: 0.75rem;
@@ -9,7 +11,6 @@
   color: #33250a;
   font-size: 1.1rem;
   line-height: 1.25;
-  overflow-wrap: anywhere;
 }
 
 .plaque :global(svg) { flex: none; width: 1.7rem; height: 1.7rem }

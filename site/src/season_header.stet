@@ -10,8 +10,8 @@ pub view SeasonHeader(standings: Standings) {
       <h1>{standings.season.name}</h1>
       <p>"{dates(standings.season)} · {standings.game_count.with_noun("game", "games")}"</p>
       <p class="finish">{describe(standings.limits.finish)}</p>
-      if standings.limits.carries_starts {
-        <p>"Starts were carried over from the season before"</p>
+      if standings.carried_from is some(source) {
+        <p>"Starts were carried over from {source}"</p>
       }
     </hgroup>
     if standings.season.lead is some(lead) {

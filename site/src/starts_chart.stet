@@ -8,7 +8,7 @@ pub view StartsChart(standings: Standings, own_id: Str) {
   <div class="card stack">
     <hgroup>
       <h2>"Everyone's starts"</h2>
-      <p>{describe(limits)}</p>
+      <p>{describe(limits, were_carried: standings.carried_from is not none)}</p>
     </hgroup>
     <div class="ladder">
       <ol>
@@ -22,9 +22,9 @@ pub view StartsChart(standings: Standings, own_id: Str) {
   </div>
 }
 
-fn describe(limits: Limits) -> Text {
+fn describe(limits: Limits, were_carried: Bool) -> Text {
   steps = "win adds {limits.win_step} and a loss takes off {limits.loss_step}"
-  if limits.carries_starts {
+  if were_carried {
     "A {steps}. Anyone with no start to carry over begins on {limits.opening}."
   } else {
     "From {limits.opening}, a {steps}."

@@ -68,7 +68,7 @@ test "nobody takes a name that reads the same as someone else's" {
   expect before.allows("bo", db => db.set_name("bo", "Bo"))
 }
 
-fn chars_with(property: Str) -> List<Char> {
+pub fn chars_with(property: Str) -> List<Char> {
   ranges = unicode.property_ranges(property) else panic("not a Unicode property")
   var found = List<Char>()
   for range in ranges.chunks(2) {
@@ -84,36 +84,57 @@ const spaces = chars_with("White_Space") + ['\u{2800}']
 const unseen = chars_with("Default_Ignorable_Code_Point")
   .filter(char => unicode.category(char) is not :unassigned)
 
-// A reader can tell all of these apart. The last two need their invisible joiners.
+const symbols = chars_with("P") + chars_with("S")
+
+// These all differ in a letter, an accent or a digit. The last two need their invisible joiners.
 const distinct_names: List<Text> = [
   "Big Bo",
-  "BigBo",
   "Big Bo 2",
   "Zoë B",
   "Zoe B",
   "李 明",
-  "🎯",
+  "Işık",
+  "İpek",
+  "राम",
+  "रीमा",
   "Bo 👩\u{200d}🚒",
   "علی\u{200c}رضا",
 ]
 
 // Ways to type a name differently that leave it the same name to a reader.
-type Disguise = capitals | split_accents | space(choice: u8) | invisible(choice: u16, at: u8)
+type Disguise =
+  | capitals
+  | turkish_capitals
+  | split_accents
+  | no_spaces
+  | space(choice: u8, at: u8)
+  | invisible(choice: u16, at: u8)
+  | symbol(choice: u16, at: u8)
+
 type Disguises = List<Disguise> where it.size <= 6  // More would seldom fit in a name.
 
 fn Disguise.apply(self, name: Str) -> Text {
   match self {
     :capitals => unicode.upper(name)
+    :turkish_capitals => unicode.upper(name.replace("i", "İ"))
     :split_accents => unicode.nfd(name)
-    :space(choice) => name.replace(" ", " {spaces[Int(choice) % spaces.size]}")
-    :invisible(choice, at) => {
-      head = name.first_bytes(Int(at) % (name.size + 1))
-      "{head}{unseen[Int(choice) % unseen.size]}{name[head.size..]}"
+    :no_spaces => name.replace(" ", "")
+    :space(choice, at) => with_char(name, spaces[Int(choice) % spaces.size], at)
+    :invisible(choice, at) => with_char(name, unseen[Int(choice) % unseen.size], at)
+    :symbol(choice, at) => {
+      // Among a letter's split accents, a symbol would take some of them from it.
+      symbol = symbols[Int(choice) % symbols.size]
+      if at % 2 == 0 { "{symbol}{name}" } else { "{name}{symbol}" }
     }
   }
 }
 
-test "a name is free just if a reader could tell it from the rest" (disguises: Disguises) {
+fn with_char(name: Str, char: Char, at: u8) -> Text {
+  head = name.first_bytes(Int(at) % (name.size + 1))
+  "{head}{char}{name[head.size..]}"
+}
+
+test "a name is free just if its letters or digits differ from the rest" (disguises: Disguises) {
   var db = State {}
   for name in distinct_names { db.set_name(name, name) }
   for name in distinct_names + [" "] {

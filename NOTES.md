@@ -10,7 +10,7 @@
 - A landlord can close any open game, by confirming it or calling it off, so a season can always be ended.
 - Only a landlord sees email addresses.
 - An invitation lets nobody in once its sender has been barred or demoted. README.md says which older ones that leaves out.
-- Nobody takes a name that differs from another only in capitals, spacing or invisible characters.
+- Nobody takes a name that counts as the same as someone else's. Only visible letters, with their accents and vowel signs, and digits tell names apart. Capitals don't, and I, İ, ı and i count as one letter.
 - Anyone can change their own name. Only a landlord changes someone else's, and doing so changes nothing else.
 
 ### Games
@@ -61,8 +61,10 @@
 - Turns and challenges have no limit. The landlord can bar whoever abuses that.
 - Barring or demoting a landlord withdraws every unused invitation that they sent, whatever its role, and frees its name and address. Lifting the bar, or making them a landlord again, brings none back.
 - An invitation that was sent again belongs to whoever sent it last. Changing its role or its name under People doesn't change whose it is.
-- A player's name has to have something visible in it, and no character that controls how text is drawn.
-- A look-alike letter, such as a Cyrillic A, makes a different name. A newcomer may learn that a name is taken.
+- A player's name has to have at least one visible letter or digit, and no character that controls how text is drawn. It's shown as it was typed.
+- The digits are 0 to 9 in any script, so ², ① and Ⅷ don't count. An accent counts only if the last thing drawn before it is a letter.
+- A name that's already saved stays, even if it would now be refused. Its owner can still be renamed or barred.
+- A newcomer may learn that a name is taken.
 - A landlord can rename anyone under People, even another landlord, a newcomer, or someone who's invited or barred. The usual rules for names apply.
 - That edit is refused if the name is no longer the one that the landlord began from.
 - An old name is free at once, and every screen shows the new one, in ended seasons too.

@@ -245,6 +245,47 @@ test "the table counts a bust as no points, and leaves out a game that was calle
   })
 }
 
+// Everyone that the league table's buttons lead to, from its first page to its last.
+fn names_within_reach(tab: BrowserTab) -> List<Text> {
+  while can_press(tab, "Previous page") { tab.click("Previous page") }
+  var found = tab.texts(css(".player"))
+  while can_press(tab, "Next page") {
+    tab.click("Next page")
+    found += tab.texts(css(".player"))
+  }
+
+  found.sorted()
+}
+
+fn can_press(tab: BrowserTab, label: Str) -> Bool {
+  tab.is_visible(label) and not tab.is_disabled(label)
+}
+
+fn invite_many(landlord: TestClient, count: Int) {
+  for i in 0..count {
+    landlord.send(Server.people.invite("idle{i}", "idle{i}@example.com", :regular))
+  }
+}
+
+test "a table that's open at 10 rows a page keeps everyone within reach when the season ends" {
+  set_time_limit(2m)
+  play(() => {
+    (landlord, played) = (open_season(), List.filled_by(14, i => Text("p{i}")))
+    players = played.map(name => regular(name))
+    for pair in players.chunks(2) { beat(pair[0], pair[1]) }
+    invite_many(landlord, 13)
+    tabs = players[..2].map(player => player.open_tab("/seasons/1"))
+    for tab in tabs { tab.type("Rows per page", "10") }
+    tabs[1].click("Page 3")
+    expect tabs[0].is_visible("1–10 of 28") and tabs[1].is_visible("21–28 of 28")
+
+    landlord.send(Server.seasons.end(1))
+    wait(2s)
+    expect tabs[0].is_visible("1–10 of 14") and tabs[1].is_visible("11–14 of 14")
+    for tab in tabs { expect names_within_reach(tab) == played.sorted() }
+  })
+}
+
 test "the results are listed newest first, and each leads to its game" {
   play(() => {
     tab = short_season().open_tab("/seasons/1")

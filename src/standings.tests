@@ -286,6 +286,28 @@ test "a table that's open at 10 rows a page keeps everyone within reach when the
   })
 }
 
+test "whatever page and page size are chosen, everyone who's left in the table is within reach" {
+  set_time_limit(5m)
+  play(() => {
+    landlord = open_season()
+    invite_many(landlord, 27)
+    tab = landlord.open_tab("/seasons/1")
+    tab.type("Rows per page", each("10", "25", "50"))
+    for _ in 0..each(0, 2) {
+      if can_press(tab, "Next page") { tab.click("Next page") }
+    }
+
+    var listed = landlord.send(Server.people.list())
+    for count in [26, 25, 21, 20, 11, 10, 1] {
+      for person in listed[count..] { landlord.send(Server.people.withdraw(person.id)) }
+      listed.truncate(count)
+      wait(2s)
+      expect tab.count(css(".player")) > 0
+      expect names_within_reach(tab) == listed.map(person => Text(person.name)).sorted()
+    }
+  })
+}
+
 test "the results are listed newest first, and each leads to its game" {
   play(() => {
     tab = short_season().open_tab("/seasons/1")

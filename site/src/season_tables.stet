@@ -37,7 +37,7 @@ fn LeagueRow.new(player: Standing) -> LeagueRow {
   }
 }
 
-const rows_on_a_page = data_table.Query {}.page_size
+const usual_page_size = data_table.Query {}.page_size
 
 pub view LeagueTable(players: List<Standing>) {
   live columns = [
@@ -64,7 +64,11 @@ pub view LeagueTable(players: List<Standing>) {
       }
     }
   </data_table.Table>
-  if players.size > rows_on_a_page { <data_table.Footer table={@league}/> }
+
+  // A long table keeps its footer even on one page, so that the page size can be put back.
+  if @league.page_count > 1 or players.size > usual_page_size {
+    <data_table.Footer table={@league}/>
+  }
 }
 
 pub view ResultsTable(results: List<GameResult>) {

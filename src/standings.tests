@@ -223,6 +223,34 @@ fn expect_same_styles(tab: BrowserTab, edit styles: Map<Text, Text>) {
   }
 }
 
+// The names on the history chart that are shown as picked, and those whose lines are faded.
+fn picked_and_faded(tab: BrowserTab) -> (List<Text>, List<Text>) {
+  var faded = List<Text>()
+  for i, name in tab.texts(css(".legend button")) {
+    if tab.count(css("polyline.faint:nth-of-type({i + 1})")) > 0 { faded.push(name) }
+  }
+
+  (tab.texts(css(".legend [aria-pressed=true]")), faded)
+}
+
+test "a name that's picked on an open board doesn't fade the next season's lines" {
+  play(() => {
+    (lee, cy, di) = (open_season(), regular("Cy"), regular("Di"))
+    beat(regular("Ann"), regular("Bo"))
+    tab = cy.open_tab("/")
+    tab.click(css(".legend button", text: "Ann"))
+    expect picked_and_faded(tab) == (["Ann"], ["Bo"])
+
+    lee.send(Server.seasons.end(1))
+    _ = open_season("Spring")
+    beat(cy, di)
+    expect becomes_true(2s, () => tab.texts(css(".legend button")).sorted() == ["Cy", "Di"])
+    expect tab.count(css("polyline")) == 2 and picked_and_faded(tab) == ([], [])
+    tab.click(css(".legend button", text: "Di"))
+    expect picked_and_faded(tab) == (["Di"], ["Cy"])
+  })
+}
+
 // ## A season's own screen
 
 pub fn rows(tab: BrowserTab) -> List<Text> {

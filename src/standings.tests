@@ -251,6 +251,39 @@ test "a name that's picked on an open board doesn't fade the next season's lines
   })
 }
 
+type Seat = Int where 0 <= it < 4
+type Happening = win(Seat, Seat) | press(Seat) | new_season
+type Happenings = List<Happening> where it.size <= 8
+
+test "lines fade just while another name on that chart is shown as picked" (drawn: Happenings) {
+  set_time_limit(5m)
+  play(() => {
+    (lee, players) = (open_season(), ["Ann", "Bo", "Cy", "Di"].map(name => regular(name)))
+    tab = lee.open_tab("/")
+    var season = 1, chosen = List<Text>()
+    for happening in [Happening.win(0, 1), Happening.press(0)] + drawn + [Happening.win(2, 3)] {
+      match happening {
+        :win(winner, loser) => if winner != loser { beat(players[winner], players[loser]) }
+        :press(seat) => {
+          name = tab.texts(css(".legend button")).get(seat) else continue
+          tab.click(css(".legend button", text: name))
+          chosen = if chosen.has(name) { [] } else { [name] }
+        }
+        :new_season => {
+          lee.send(Server.seasons.end(season))
+          _ = open_season()
+          season += 1
+          chosen = []
+        }
+      }
+
+      wait(2s)
+      others = tab.texts(css(".legend button")).filter(name => not chosen.has(name))
+      expect picked_and_faded(tab) == (chosen, if chosen.is_empty() { [] } else { others })
+    }
+  })
+}
+
 // ## A season's own screen
 
 pub fn rows(tab: BrowserTab) -> List<Text> {

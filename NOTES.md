@@ -83,6 +83,7 @@
 - An average counts a bust as a turn that scored nothing, and only confirmed games count.
 - The results and the history chart put games in the order of their challenges, however late they're confirmed.
 - Once a player has a line on the history chart, it keeps its color and dashes for that season.
+- Lines on the history chart fade only while a name on that chart is shown as picked. A new season begins with none picked, even on a board that was left open.
 - Either player or the landlord can call off a challenge that hasn't been accepted.
 - A landlord asks to stop only in a game that they've lost. Nobody can ask while a request stands.
 - Someone who is barred keeps their games and their place. Any game that they're in stays open for the landlord to settle.

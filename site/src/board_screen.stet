@@ -33,7 +33,10 @@ view BoardScreen() at "/" in Shell {
       </div>
       if @latest is some(standings) {
         <div class="stack wide">
-          <StartsChart standings={standings} own_id={@me.id}/><HistoryChart standings={standings}/>
+          <StartsChart standings={standings} own_id={@me.id}/>
+
+          // The key drops a picked name when the season changes, since they may have no line in it.
+          <HistoryChart standings={standings} key={standings.season.number}/>
         </div>
       }
     </div>

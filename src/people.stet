@@ -79,7 +79,13 @@ export mutation withdraw(staff: Staff, edit db: State, edit tx: Tx, id: Text) {
 
 // Otherwise a landlord who's barred or demoted could come back by a link to another address.
 fn withdraw_all_from(staff: Staff, edit db: State, edit tx: Tx, sender_id: Str) {
-  for id in db.invited_by(staff, sender_id) { withdraw(staff, edit db, edit tx, id) }
+  for id in db.invited_by(staff, sender_id) {
+    invariant every other: Text {
+      db.saved_player(other) is none or db.saved_player(other) == (old db).saved_player(other)
+    }
+
+    withdraw(staff, edit db, edit tx, id)
+  }
 }
 
 // This takes no Tx, so it can't reach the account, which has their role and any bar.

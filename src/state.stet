@@ -128,6 +128,8 @@ pub fn State.add_landlord(edit self, id: Str) {
 
 // Whether anyone but this player goes by the name.
 fn State.is_taken(self, name: Str, id: Str) -> Bool {
+  claim result != @is_free_for(id, name)
+
   key = names.key_of(name)
   is_own = @players.get(id) is some(player) and names.key_of(player.name) == key
   @players.count_by(it => it.name, key) > if is_own { 1 } else { 0 }

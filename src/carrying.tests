@@ -7,7 +7,7 @@ import ./account { signed_in }
 import ./board
 import ./handicap { Limits }
 import ./helpers {
-  after_winter, beat, carried_spring, challenged, change_limits, change_spring, game_after, id_of,
+  after_winter, beat, carried_spring, challenged, change_winter, change_spring, game_after, id_of,
   in_spring, level_spring, open_season, refusal, regular, spring, test_limits,
 }
 import ./main { play }
@@ -90,7 +90,7 @@ test "the first season can't be opened with starts carried over, or changed to c
     expect refusal(lee, Server.seasons.open(Terms { name: "Winter", limits })) == nothing_to_carry
     expect lee.send(Server.standings.latest()) is none
     _ = open_season()
-    expect change_limits(lee, limits) == nothing_to_carry
+    expect change_winter(lee, test_limits, limits) == nothing_to_carry
   })
 }
 

@@ -4,7 +4,7 @@ import server/scenarios { kill, start }
 import ../share/doubles { Double }
 import ./handicap { Limits }
 import ./helpers {
-  challenged, change_limits, double_limits, game_after, id_of, landlord_called, open_season,
+  challenged, change_winter, double_limits, game_after, id_of, landlord_called, open_season,
   refusal, regular, test_limits,
 }
 import ./main { play }
@@ -103,7 +103,10 @@ test "if a challenge and a new finish come together, both players go by the same
     (landlord, ann, bo) = (open_season(), regular("Ann"), regular("Bo"))
     (fixture, changing) = simulate(
       only: [],
-      () => tasks.all(() => challenged(ann, bo), () => change_limits(landlord, double_limits)),
+      () => tasks.all(
+        () => challenged(ann, bo),
+        () => change_winter(landlord, test_limits, double_limits),
+      ),
     )
 
     bo.send(Server.moves.accept(fixture.seen()))
@@ -146,7 +149,7 @@ test "if a confirmation and new limits come together, both starts move by the li
       only: [],
       () => tasks.all(
         () => refusal(bo, Server.moves.confirm(seen)),
-        () => change_limits(landlord, tighter),
+        () => change_winter(landlord, test_limits, tighter),
       ),
     )
 

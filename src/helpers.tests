@@ -30,15 +30,8 @@ pub fn open_season(name: Str = "Winter", limits: Limits = test_limits) -> TestCl
 }
 
 // Returns what the caller is told, or "" if the call is accepted.
-pub fn refusal(caller: TestClient, call: ExportCall<()>) -> Text {
-  caller.send(call) catch error { return error.message }
-  ""
-}
-
-// Edits the limits that `open_season` set. Returns why that's refused, or "" if it isn't.
-pub fn change_limits(landlord: TestClient, limits: Limits, was: Limits = test_limits) -> Text {
-  typed = Edit.of(Terms { name: "Winter", limits: was }, Terms { name: "Winter", limits })
-  _ = landlord.send(Server.seasons.change(1, typed)) catch error { return error.message }
+pub fn refusal<T: Owned>(caller: TestClient, call: ExportCall<T>) -> Text {
+  _ = caller.send(call) catch error { return error.message }
   ""
 }
 
@@ -76,13 +69,16 @@ pub fn in_spring(limits: Limits = carried_spring) -> Pub {
   inn
 }
 
+pub fn winter(limits: Limits = test_limits) -> Terms { Terms { name: "Winter", limits } }
 pub fn spring(limits: Limits) -> Terms { Terms { name: "Spring", limits } }
 
-// Returns why the edit is refused, or "" if it isn't.
+// These edit the first season's limits and the second's, and return the `refusal`.
+pub fn change_winter(caller: TestClient, was: Limits, now: Limits) -> Text {
+  refusal(caller, Server.seasons.change(1, Edit.of(winter(was), winter(now))))
+}
+
 pub fn change_spring(caller: TestClient, was: Limits, now: Limits) -> Text {
-  typed = Edit.of(spring(was), spring(now))
-  _ = caller.send(Server.seasons.change(2, typed)) catch error { return error.message }
-  ""
+  refusal(caller, Server.seasons.change(2, Edit.of(spring(was), spring(now))))
 }
 
 // A game that a test plays by calling the server. The home side throws first.

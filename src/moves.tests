@@ -2,7 +2,7 @@
 import server/scenarios
 import ./account { joined }
 import ./helpers {
-  beat, challenged, change_limits, double_limits, game_after, id_of, landlord_called, open_season,
+  beat, challenged, change_winter, double_limits, game_after, id_of, landlord_called, open_season,
   refusal, regular, test_limits,
 }
 import ./main { play }
@@ -260,13 +260,13 @@ test "a new finish applies to later challenges, and to no game that's open" {
   play(() => {
     (lee, ann, bo) = (open_season(), regular("Ann"), regular("Bo"))
     earlier = challenged(ann, bo)
-    expect change_limits(lee, double_limits) == ""
+    expect change_winter(lee, test_limits, double_limits) == ""
     bo.send(Server.moves.accept(earlier.seen()))
     later = game_after(regular("Cy"), regular("Di"), [100])
     expect earlier.try_throw(100) == ""
     expect earlier.left() == (1, 101) and later.left() == (101, 101)
 
-    expect change_limits(lee, test_limits, was: double_limits) == ""
+    expect change_winter(lee, double_limits, test_limits) == ""
     expect later.try_throw(100) == "" and later.left() == (101, 101)
     expect later.details().chalk.away.map(line => (line.total, line.is_bust)) == [(100, true)]
   })

@@ -1,7 +1,7 @@
 import calls { Edit }
 import server/scenarios { TestClient }
 import ./account { signed_in, UserName }
-import ./helpers { id_of, regular }
+import ./helpers { id_of, refusal, regular }
 import ./main { play }
 import ./people
 import ./state { chars_with }
@@ -14,12 +14,9 @@ fn name_of(person: TestClient) -> UserName { person.send(Server.account.me()).na
 
 // Returns what they're told, or "" if the name is saved as it was typed.
 fn take_name(person: TestClient, name: UserName) -> Text {
-  _ = person.send(Server.account.rename(Edit.of(name_of(person), name))) catch error {
-    return error.message
-  }
-
-  expect name_of(person) == name
-  ""
+  told = refusal(person, Server.account.rename(Edit.of(name_of(person), name)))
+  if told == "" { expect name_of(person) == name }
+  told
 }
 
 test "nobody takes or is given a name that reads as another, or as nothing" with scenarios {

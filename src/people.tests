@@ -3,7 +3,7 @@ import test_tabs { BrowserTab, css, open_tab }
 import server/scenarios { TestClient, anonymous, becomes_true, checkpoint, wait }
 import ./account { joined, mailed_code, signed_in }
 import ./board
-import ./helpers { game_after, open_season }
+import ./helpers { game_after, open_season, refusal }
 import ./main { play }
 import ./moves
 import ./people
@@ -100,8 +100,7 @@ const taken = "Someone here already goes by that name. Try a nickname."
 
 // Returns what the caller is told, or "" if the name is saved.
 fn try_renaming(caller: TestClient, id: Str, from: UserName, to: UserName) -> Text {
-  _ = caller.send(Server.people.rename(id, Edit.of(from, to))) catch error { return error.message }
-  ""
+  refusal(caller, Server.people.rename(id, Edit.of(from, to)))
 }
 
 test "a landlord renames anyone, and the list of people is otherwise as it was" with scenarios {

@@ -2,16 +2,14 @@ import test_tabs { css }
 import server/scenarios { becomes_true, TestClient }
 import ./account { signed_in }
 import ./helpers {
-  beat, challenged, change_limits, double_limits, game_after, open_season, refusal, regular,
-  test_limits,
+  beat, challenged, change_winter, double_limits, game_after, open_season, refusal, regular,
+  test_limits, winter,
 }
 import ./main { play }
 import ./moves
 import ./people { invited }
 
 with scenarios
-
-fn winter(limits: Limits = test_limits) -> Terms { Terms { name: "Winter", limits } }
 
 test "the next season opens only once the last has ended" {
   play(() => {
@@ -40,8 +38,8 @@ test "an edit from a screen that still shows the old limits doesn't undo the new
   play(() => {
     (first, (second, _)) = (open_season(), invited("ann", :landlord))
     newer = Limits { ..test_limits, longest: 201 }
-    expect change_limits(first, newer) == ""
-    expect change_limits(second, Limits { ..test_limits, longest: 171 }) != ""
+    expect change_winter(first, test_limits, newer) == ""
+    expect change_winter(second, test_limits, Limits { ..test_limits, longest: 171 }) != ""
     expect first.send(Server.seasons.plan()).terms.limits == newer
   })
 }
@@ -60,7 +58,8 @@ test "a regular can't open, change or end a season" {
 test "only a landlord changes the finish, and a double is needed from 2 to 9,999" {
   play(() => {
     lee = open_season()
-    expect change_limits(regular("Ann"), double_limits) == "Only the landlord can do that."
+    expect change_winter(regular("Ann"), test_limits, double_limits)
+      == "Only the landlord can do that."
     start = each(1, 2, 9_999, 10_000)
     limits = `"shortest":81,"opening":101,"longest":151,"win_step":30,"loss_step":15`
     was = "\{\"name\":\"Winter\",\"limits\":\{{limits}}}"
@@ -81,11 +80,16 @@ test "new limits can't move anyone's start, or leave it outside them" {
     (landlord, ann, bo) = (open_season(), regular("Ann"), regular("Bo"))
     beat(ann, bo)
     outside = "Someone's start is already outside those limits. Only a game can move it."
-    expect change_limits(landlord, Limits { ..test_limits, longest: 130 }) == outside
-    expect change_limits(landlord, Limits { ..test_limits, shortest: 87 }) == outside
-    expect change_limits(landlord, Limits { ..test_limits, opening: 111 })
+    expect change_winter(landlord, test_limits, Limits { ..test_limits, longest: 130 }) == outside
+    expect change_winter(landlord, test_limits, Limits { ..test_limits, shortest: 87 }) == outside
+    expect change_winter(landlord, test_limits, Limits { ..test_limits, opening: 111 })
       .starts_with("The opening")
-    expect change_limits(landlord, Limits { ..test_limits, shortest: 86, longest: 131 }) == ""
+    expect change_winter(landlord, test_limits, Limits {
+      ..test_limits,
+      shortest: 86,
+      longest: 131,
+    }) == ""
+
     expect challenged(ann, bo).left() == (131, 86)
   })
 }
@@ -94,7 +98,7 @@ test "a game moves starts by the steps that apply when it's confirmed" {
   play(() => {
     (landlord, ann, bo) = (open_season(), regular("Ann"), regular("Bo"))
     fixture = game_after(ann, bo, [101])
-    expect change_limits(landlord, Limits { ..test_limits, win_step: 5 }) == ""
+    expect change_winter(landlord, test_limits, Limits { ..test_limits, win_step: 5 }) == ""
     bo.send(Server.moves.confirm(fixture.seen()))
     expect challenged(ann, bo).left() == (106, 86)
   })

@@ -2,11 +2,12 @@ import server/access_test { Customer }
 import server/request_search
 import server/scenarios { anonymous }
 import server/two_worlds
-import ./account { joined, signed_in }
-import ./helpers { beat, challenged, game_after, open_season, regular }
+import ./helpers {
+  beat, challenged, game_after, id_of, joined, landlord_called, open_season, regular, signed_in,
+}
 import ./main { play }
 import ./moves
-import ./people { invited }
+import ./people
 
 // The regulars share one board, so what this checks is the roles: that a newcomer is refused
 // everything but their own account, and a regular whatever is the landlord's. It finds each export
@@ -33,7 +34,7 @@ test "no generated request breaks a rule or gets a 500" (seed: request_search.Se
 test "only the landlord can tell what a regular's email address is" with scenarios {
   set_time_limit(5m)
   two_worlds.run(play, worlds => {
-    (landlord, (bo, _)) = (open_season(), invited("bo"))
+    (landlord, bo) = (open_season(), regular("bo"))
     _ = worlds.secretly_either(
       owner: landlord,
       outsiders: [bo, anonymous()],
@@ -67,11 +68,12 @@ fn play_in_season(scene: fn()) {
 
 // This is called for each of two users, on one server.
 fn set_up_users(name: Str) -> Customer {
-  ((user, _), landlord) = (invited(name), signed_in("landlord"))
+  (user, landlord) = (regular(name), signed_in("landlord"))
   (newcomer, signed_out) = (joined("new-{name}"), joined("old-{name}"))
   expect signed_out.post("/_calls/sign_out", "").status() == 204
-  (leaver, leaver_id) = invited("left-{name}", :landlord)
+  leaver = landlord_called("left-{name}")
   rival = regular("rival-{name}")
+  _ = landlord.send(Server.people.list())  // The search takes its ids from replies.
   beat(rival, user)
   user.send(Server.moves.call_off(challenged(rival, user).seen()))
   _ = game_after(rival, user, [60, 45])
@@ -80,6 +82,6 @@ fn set_up_users(name: Str) -> Customer {
     staff: [copy landlord],
     staff_only: ["/_calls/people/*", "/_calls/seasons/*"],
     refused: [(signed_out, "/_calls/account/me"), (newcomer, only_for_regulars)],
-    leavers: [(leaver, landlord.new_call(Server.people.set_disabled(leaver_id, true)))],
+    leavers: [(leaver, landlord.new_call(Server.people.set_disabled(id_of(leaver), true)))],
   }
 }

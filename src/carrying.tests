@@ -3,19 +3,18 @@ import calls { Edit }
 import tasks
 import test_tabs { css }
 import server/scenarios { becomes_true, TestClient }
-import ./account { signed_in }
 import ./board
+import ./games
 import ./handicap { Limits }
 import ./helpers {
-  after_winter, beat, carried_spring, challenged, change_winter, change_spring, game_after, id_of,
-  in_spring, level_spring, open_season, refusal, regular, spring, test_limits,
+  after_winter, beat, carried_spring, challenged, change_spring, change_winter, game_after, id_of,
+  in_spring, level_spring, open_season, refusal, regular, signed_in, spring, test_limits,
 }
 import ./main { play }
 import ./moves
 import ./people
 import ./seasons { Terms }
 import ./standings
-import ./games
 
 with scenarios
 

@@ -2,16 +2,16 @@
 import calls { Seen }
 import test_tabs { BrowserTab, css }
 import server/scenarios { becomes_true, TestClient, wait }
-import ./account { signed_in }
+import ./account
 import ./games
 import ./handicap { Limits }
 import ./helpers {
-  beat, challenged, double_limits, Fixture, game_after, landlord_called, open_season, regular,
-  test_limits,
+  beat, challenged, double_limits, Fixture, game_after, id_of, landlord_called, member, open_season,
+  regular, signed_in, test_limits,
 }
 import ./main { play }
 import ./moves
-import ./people { invited }
+import ./people
 import ./roles { Role }
 import ./seasons
 
@@ -142,8 +142,7 @@ test "a won game's hints name just those who can confirm it or take it back, who
   play(() => {
     (winner_role, loser_role) =
       (each(Role.regular, Role.landlord), each(Role.regular, Role.landlord))
-    (landlord, (ann, _), (bo, _)) =
-      (open_season(), invited("Ann", winner_role), invited("Bo", loser_role))
+    (landlord, ann, bo) = (open_season(), member("Ann", winner_role), member("Bo", loser_role))
     fixture = game_after(ann, bo, [101])
     (anns, bos) = (watch(ann, fixture), watch(bo, fixture))
     tabs = [anns, bos, watch(landlord, fixture)]
@@ -177,7 +176,8 @@ test "a rematch is from the new starts, and the loser throws first" {
 
 test "Rematch goes while the opponent is busy or barred, and between seasons" {
   play(() => {
-    (landlord, ann, (bo, bo_id)) = (open_season(), regular("Ann"), invited("Bo"))
+    (landlord, ann, bo) = (open_season(), regular("Ann"), regular("Bo"))
+    bo_id = id_of(bo)
     fixture = game_after(ann, bo, [101])
     bo.send(Server.moves.confirm(fixture.seen()))
     (anns, bos) = (watch(ann, fixture), watch(bo, fixture))
@@ -223,7 +223,8 @@ test "Rematch is offered just if that challenge would be accepted" (
 ) {
   set_time_limit(5m)
   play(() => {
-    (landlord, ann, (bo, bo_id)) = (open_season(), regular("Ann"), invited("Bo"))
+    (landlord, ann, bo) = (open_season(), regular("Ann"), regular("Bo"))
+    bo_id = id_of(bo)
     players = if is_challenger {
       Pair { home: ann, away: bo }
     } else {

@@ -1,15 +1,101 @@
-// What the scenes share.
+// What the tests share: people, seasons and games that are set up by calling the server.
 import calls { Edit, ExportCall, Seen }
-import server/scenarios { TestClient }
+import server/scenarios {
+  anonymous, as_user, becomes_true, checkpoint, Checkpoint, last_as_reply, Reply, TestClient,
+}
 import ../share/darts { Total }
 import ../share/doubles { Answer }
-import ./account { signed_in }
+import ../share/joining { anyone_may_join }
+import ./account
+import ./board
 import ./game { Stamp }
 import ./games { Details }
 import ./handicap { Limits }
 import ./moves
-import ./people { invited }
+import ./people { Person }
+import ./reset
+import ./roles { Role }
 import ./seasons { Terms }
+
+// `Server.FILE.NAME(…)` makes the call that the page would. A client's `send` sends it and returns
+// the result, or fails as it would on the page. `post_call` returns the whole reply.
+//
+// This returns what the caller is told, or "" if the call is accepted.
+pub fn refusal<T: Owned>(caller: TestClient, call: ExportCall<T>) -> Text {
+  _ = caller.send(call) catch error { return error.message }
+  ""
+}
+
+// ## People
+
+fn address_of(name: Str) -> Text { "{name.lower_ascii()}@example.com" }
+
+// The settings in `play` add a landlord, who is `signed_in("landlord")`.
+pub fn signed_in(name: Str) -> TestClient {
+  signing_in = Server.account.sign_in("{name}@example.com", "a-password")
+  as_user(name).with_login(anonymous().post_call(signing_in))
+}
+
+// Returns someone who has joined by themselves, and is waiting to be let in.
+pub fn joined(name: Str) -> TestClient {
+  if not anyone_may_join { return regular(name) }
+  since = checkpoint()
+  _ = post_join(name, none)
+  as_user(name).with_login(post_join(name, mailed_code(name, since)))
+}
+
+pub fn post_join(name: Str, code: Text?) -> Reply {
+  anonymous().post_call(Server.account.join(name, address_of(name), "a-password", code))
+}
+
+// Returns someone who has been invited by the first landlord, followed the link and signed in.
+pub fn member(name: Str, role: Role) -> TestClient {
+  expect link_works(invite(signed_in("landlord"), name, role))
+  signed_in(name)
+}
+
+pub fn regular(name: Str) -> TestClient { member(name, :regular) }
+pub fn landlord_called(name: Str) -> TestClient { member(name, :landlord) }
+
+// Returns the code in the link that they're mailed.
+pub fn invite(sender: TestClient, name: Str, role: Role) -> Text {
+  since = checkpoint()
+  sender.send(Server.people.invite(name, address_of(name), role))
+  mailed_code(name, since)
+}
+
+// Follows the link, which uses it up.
+pub fn link_works(code: Str) -> Bool {
+  anonymous().send(Server.reset.set_password(code, "a-password")) catch error {
+    expect error.code == "bad-link"
+    return false
+  }
+
+  true
+}
+
+// Returns the code in the newest mail to them, which starts with that or with a link that ends in
+// it.
+pub fn mailed_code(name: Str, since: Checkpoint) -> Text {
+  to_them: Text = "MAIL {address_of(name)}"
+  expect becomes_true(20s, () => not since.outgoing_calls(to_them).is_empty())
+  line = copy last_as_reply(since.outgoing_calls(to_them)).body.lines()[0]
+  Text(line.cut('#').1 else line)
+}
+
+pub fn id_of(person: TestClient) -> Text { person.send(Server.account.me()).id }
+
+// Finds someone under People by the name that they began with, even if they can't sign in.
+pub fn person_listed(landlord: TestClient, name: Str) -> Person {
+  everyone = landlord.send(Server.people.list())
+  copy (everyone.first_where(person => person.email == address_of(name)) else panic("not listed"))
+}
+
+pub fn names_on_board(viewer: TestClient) -> List<Text> {
+  viewer.send(Server.board.regulars()).map(regular => regular.name)
+}
+
+// ## Seasons
 
 // The steps differ, so that a test notices if one is used for the other. One turn can win a game.
 pub const test_limits = Limits {
@@ -28,16 +114,6 @@ pub fn open_season(name: Str = "Winter", limits: Limits = test_limits) -> TestCl
   landlord.send(Server.seasons.open(Terms { name, limits }))
   landlord
 }
-
-// Returns what the caller is told, or "" if the call is accepted.
-pub fn refusal<T: Owned>(caller: TestClient, call: ExportCall<T>) -> Text {
-  _ = caller.send(call) catch error { return error.message }
-  ""
-}
-
-pub fn regular(name: Str) -> TestClient { invited(name).0 }
-pub fn landlord_called(name: Str) -> TestClient { invited(name, :landlord).0 }
-pub fn id_of(person: TestClient) -> Text { person.send(Server.account.me()).id }
 
 pub data Pub {
   lee: TestClient,
@@ -80,6 +156,8 @@ pub fn change_winter(caller: TestClient, was: Limits, now: Limits) -> Text {
 pub fn change_spring(caller: TestClient, was: Limits, now: Limits) -> Text {
   refusal(caller, Server.seasons.change(2, Edit.of(spring(was), spring(now))))
 }
+
+// ## Games
 
 // A game that a test plays by calling the server. The home side throws first.
 pub data Fixture { id: Text, home: TestClient, away: TestClient }

@@ -1,45 +1,20 @@
 // What becomes of an invitation when its sender stops being a landlord.
-import calls { ExportCall }
 import tasks
 import test_tabs { css }
-import server/scenarios { anonymous, becomes_true, checkpoint, kill, start, TestClient }
-import ./account { joined, mailed_code, signed_in }
-import ./board
-import ./helpers { id_of, landlord_called, open_season, refusal }
+import server/scenarios { becomes_true, kill, start, TestClient }
+import ./account
+import ./helpers {
+  id_of, invite, joined, landlord_called, link_works, names_on_board, open_season, person_listed,
+  refusal, signed_in,
+}
 import ./main { play }
 import ./people
-import ./reset
 import ./roles { Role }
 
 with scenarios
 
-fn inviting(name: Str, role: Role) -> ExportCall<()> {
-  Server.people.invite(name, "{name.lower_ascii()}@example.com", role)
-}
-
-// Returns the code in the link that they're mailed.
-fn invite(sender: TestClient, name: Str, role: Role) -> Text {
-  since = checkpoint()
-  sender.send(inviting(name, role))
-  mailed_code(name, since)
-}
-
-// Follows a link, and returns whether it worked.
-fn accepts(code: Str) -> Bool {
-  anonymous().send(Server.reset.set_password(code, "a-password")) catch error {
-    expect error.code == "bad-link"
-    return false
-  }
-
-  true
-}
-
 fn listed(landlord: TestClient) -> List<Text> {
   landlord.send(Server.people.list()).map(person => person.name).sorted()
-}
-
-fn on_board(viewer: TestClient) -> List<Text> {
-  viewer.send(Server.board.regulars()).map(regular => regular.name)
 }
 
 test "barring a landlord withdraws their unused invitations for good" with test_tabs {
@@ -47,21 +22,21 @@ test "barring a landlord withdraws their unused invitations for good" with test_
     (lee, mo) = (open_season(), landlord_called("Mo"))
     mo_id = id_of(mo)
     (max, nia) = (invite(mo, "Max", :landlord), invite(mo, "Nia", :regular))
-    expect accepts(invite(mo, "Gus", :regular))
+    expect link_works(invite(mo, "Gus", :regular))
     flo = invite(lee, "Flo", :regular)
 
     (office, board) = (lee.open_tab("/people"), signed_in("gus").open_tab("/"))
     expect office.is_visible("More for Max") and board.count(css(".rung")) == 6
     office.click("More for Mo")
     office.click("Bar")
-    expect not accepts(max) and not accepts(nia) and accepts(flo)
+    expect not link_works(max) and not link_works(nia) and link_works(flo)
     expect office.texts(css("li small"))
       == ["flo@example.com", "gus@example.com", "landlord@example.com", "mo@example.com"]
     expect becomes_true(2s, () => board.texts(css(".rung .name")) == ["Flo", "Gus", "Landlord"])
     expect signed_in("gus").send(Server.account.me()).role is :regular
 
     lee.send(Server.people.set_disabled(mo_id, false))
-    expect not accepts(max) and listed(lee) == ["Flo", "Gus", "Landlord", "Mo"]
+    expect not link_works(max) and listed(lee) == ["Flo", "Gus", "Landlord", "Mo"]
 
     // Their names and addresses are free.
     for name in ["Max", "Nia"] {
@@ -78,8 +53,8 @@ test "demoting a landlord withdraws the invitations that they sent last, after a
     kill()
     start([])
     lee.send(Server.people.set_role(id_of(mo), :regular))
-    expect not accepts(max) and not accepts(first_nia) and accepts(nia)
-    expect on_board(lee) == ["Landlord", "Mo", "Nia"]
+    expect not link_works(max) and not link_works(first_nia) and link_works(nia)
+    expect names_on_board(lee) == ["Landlord", "Mo", "Nia"]
   })
 }
 
@@ -89,10 +64,9 @@ test "an invitation that's sent as its sender is barred or demoted doesn't outli
     (lee, mo) = (signed_in("landlord"), landlord_called("Mo"))
     ousting =
       each(Server.people.set_disabled(id_of(mo), true), Server.people.set_role(id_of(mo), :regular))
-    (_, told) = simulate(
-      only: [],
-      () => tasks.all(() => refusal(mo, inviting("Max", :landlord)), () => refusal(lee, ousting)),
-    )
+    inviting = Server.people.invite("Max", "max@example.com", :landlord)
+    (_, told) =
+      simulate(only: [], () => tasks.all(() => refusal(mo, inviting), () => refusal(lee, ousting)))
     expect told == "" and listed(lee) == ["Landlord", "Mo"]
   })
 }
@@ -103,7 +77,7 @@ test "if a link is followed as its sender is barred, the account stays just if t
     (lee, mo) = (signed_in("landlord"), landlord_called("Mo"))
     (max, barring) = (invite(mo, "Max", :regular), Server.people.set_disabled(id_of(mo), true))
     (is_in, told) =
-      simulate(only: [], () => tasks.all(() => accepts(max), () => refusal(lee, barring)))
+      simulate(only: [], () => tasks.all(() => link_works(max), () => refusal(lee, barring)))
     expect told == "" and listed(lee).has("Max") == is_in
   })
 }
@@ -162,21 +136,21 @@ fn Model.take_step(edit self, lee: TestClient, step: Step) {
     :accept(guest) => {
       edit account = @accounts.get(guest) else return
       if account.link is some(sent) and @dead_codes.has(sent.code) { return }
-      if account.link.take() is some(link) { expect accepts(link.code) }
+      if account.link.take() is some(link) { expect link_works(link.code) }
     }
     :withdraw(guest) => {
       if @accounts.get(guest)?.link is none { return }
-      lee.send(Server.people.withdraw(account_id(lee, guest)))
+      lee.send(Server.people.withdraw(person_listed(lee, guest.name).id))
       @forget(guest)
     }
     :set_role(who, role) => {
       edit account = @accounts.get(who) else return
-      lee.send(Server.people.set_role(account_id(lee, who), role))
+      lee.send(Server.people.set_role(person_listed(lee, who.name).id, role))
       account.role = role
     }
     :set_barred(who, is_barred) => {
       edit account = @accounts.get(who) else return
-      lee.send(Server.people.set_disabled(account_id(lee, who), is_barred))
+      lee.send(Server.people.set_disabled(person_listed(lee, who.name).id, is_barred))
       account.is_barred = is_barred
 
       // Barring someone who's invited ends their own link, though they stay invited.
@@ -195,11 +169,6 @@ fn Model.take_step(edit self, lee: TestClient, step: Step) {
   }
 }
 
-fn account_id(lee: TestClient, who: Who) -> Text {
-  everyone = lee.send(Server.people.list())
-  copy (everyone.first_where(person => person.name == who.name) else panic("not listed")).id
-}
-
 test "a link works just while whoever sent it last has stayed a landlord" (steps: Steps) {
   set_time_limit(5m)
   play(() => {
@@ -213,7 +182,7 @@ test "a link works just while whoever sent it last has stayed a landlord" (steps
     opening = [Step.send(:mo, :max, :landlord), Step.send(:pat, :nia, :regular)]
     for step in opening + steps + [Step.accept(:max), Step.accept(:nia)] {
       model.take_step(lee, step)
-      expect model.dead_codes.all(code => not accepts(code))
+      expect model.dead_codes.all(code => not link_works(code))
       expect listed(lee)[1..] == model.accounts.keys().map(who => Text(who.name)).sorted()
     }
   })

@@ -1,8 +1,7 @@
 // These scenes call the server directly, as anyone could.
 import server/scenarios
-import ./account { joined }
 import ./helpers {
-  beat, challenged, change_winter, double_limits, game_after, id_of, landlord_called, open_season,
+  beat, challenged, change_winter, double_limits, game_after, joined, landlord_called, open_season,
   refusal, regular, test_limits,
 }
 import ./main { play }

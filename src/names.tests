@@ -1,7 +1,7 @@
 import calls { Edit }
 import server/scenarios { TestClient }
-import ./account { signed_in, UserName }
-import ./helpers { id_of, refusal, regular }
+import ./account { UserName }
+import ./helpers { id_of, refusal, regular, signed_in }
 import ./main { play }
 import ./people
 import ./state { chars_with }

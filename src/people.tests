@@ -1,30 +1,14 @@
 import tasks
-import test_tabs { BrowserTab, css, open_tab }
-import server/scenarios { TestClient, anonymous, becomes_true, checkpoint, wait }
-import ./account { joined, mailed_code, signed_in }
-import ./board
-import ./helpers { game_after, open_season, refusal }
+import test_tabs { BrowserTab, css }
+import server/scenarios { becomes_true, checkpoint, TestClient, wait }
+import ./account
+import ./helpers {
+  game_after, id_of, joined, landlord_called, link_works, mailed_code, names_on_board, open_season,
+  person_listed, refusal, regular, signed_in,
+}
 import ./main { play }
 import ./moves
-import ./people
-import ./reset
-import ./roles { Role }
 import ./seasons
-
-// Returns someone whom the landlord has invited, and their account's id.
-pub fn invited(name: Str, role: Role = :regular) -> (TestClient, Text) {
-  (landlord, since) = (signed_in("landlord"), checkpoint())
-  landlord.send(Server.people.invite(name, address_of(name), role))
-  anonymous().send(Server.reset.set_password(mailed_code(name, since), "a-password"))
-  (signed_in(name), id_of(landlord, name))
-}
-
-fn address_of(name: Str) -> Text { "{name.lower_ascii()}@example.com" }
-
-fn id_of(landlord: TestClient, name: Str) -> Text {
-  everyone = landlord.send(Server.people.list())
-  copy (everyone.first_where(it => it.email == address_of(name)) else panic("not listed")).id
-}
 
 test "the landlord invites another, demotes them, and bars them" with scenarios, test_tabs {
   play(() => {
@@ -34,7 +18,7 @@ test "the landlord invites another, demotes them, and bars them" with scenarios,
     office.type("Their email", "ann@example.com")
     office.type("Their role", "landlord")
     office.click("Invite")
-    anonymous().send(Server.reset.set_password(mailed_code("ann", since), "a-password"))
+    expect link_works(mailed_code("ann", since))
 
     ann = signed_in("ann")
     expect ann.send(Server.people.list()).size == 2
@@ -59,25 +43,21 @@ test "a newcomer sees the board once the landlord lets them in" with scenarios, 
 
 test "only those who are let in and not barred are on the board" with scenarios {
   play(() => {
-    (landlord, (_, ann_id), _) = (signed_in("landlord"), invited("ann"), joined("bo"))
+    (landlord, ann_id, _) = (signed_in("landlord"), id_of(regular("ann")), joined("bo"))
     expect names_on_board(landlord) == ["ann", "Landlord"]
     landlord.send(Server.people.set_disabled(ann_id, true))
-    landlord.send(Server.people.set_role(id_of(landlord, "bo"), :regular))
+    landlord.send(Server.people.set_role(person_listed(landlord, "bo").id, :regular))
     expect names_on_board(landlord) == ["bo", "Landlord"]
     landlord.send(Server.people.set_disabled(ann_id, false))
-    landlord.send(Server.people.set_role(id_of(landlord, "bo"), :newcomer))
+    landlord.send(Server.people.set_role(person_listed(landlord, "bo").id, :newcomer))
     expect names_on_board(landlord) == ["ann", "Landlord"]
   })
 }
 
-fn names_on_board(viewer: TestClient) -> List<Text> {
-  viewer.send(Server.board.regulars()).map(regular => regular.name)
-}
-
 test "a regular can't invite, let in or bar anyone" with scenarios {
   play(() => {
-    ((ann, _), _) = (invited("ann"), joined("bo"))
-    bo_id = id_of(signed_in("landlord"), "bo")
+    (ann, _) = (regular("ann"), joined("bo"))
+    bo_id = person_listed(signed_in("landlord"), "bo").id
     inviting = Server.people.invite("cy", "cy@example.com", :regular)
     expect ann.send(inviting) fails e and e.kind is :forbidden
     expect ann.send(Server.people.set_role(bo_id, :regular)) fails e and e.kind is :forbidden
@@ -87,10 +67,10 @@ test "a regular can't invite, let in or bar anyone" with scenarios {
 
 test "a landlord can bar another, even the first, but not themselves" with scenarios {
   play(() => {
-    ((ann, ann_id), first) = (invited("ann", :landlord), signed_in("landlord"))
-    ann.send(Server.people.set_disabled(id_of(ann, "landlord"), true))
+    (ann, first) = (landlord_called("ann"), signed_in("landlord"))
+    ann.send(Server.people.set_disabled(person_listed(ann, "landlord").id, true))
     expect first.send(Server.people.list()) fails e and e.kind is :signed_out
-    expect ann.send(Server.people.set_disabled(ann_id, true)) fails e and e.kind is :forbidden
+    expect ann.send(Server.people.set_disabled(id_of(ann), true)) fails e and e.kind is :forbidden
   })
 }
 
@@ -106,15 +86,15 @@ fn try_renaming(caller: TestClient, id: Str, from: UserName, to: UserName) -> Te
 test "a landlord renames anyone, and the list of people is otherwise as it was" with scenarios {
   play(() => {
     (landlord, _, _, _) =
-      (signed_in("landlord"), invited("regular"), invited("deputy", :landlord), joined("newcomer"))
+      (signed_in("landlord"), regular("regular"), landlord_called("deputy"), joined("newcomer"))
     landlord.send(Server.people.invite("invited", "invited@example.com", :regular))
-    landlord.send(Server.people.set_disabled(invited("barred").1, true))
+    landlord.send(Server.people.set_disabled(id_of(regular("barred")), true))
     (before, name) = (
       landlord.send(Server.people.list()),
       each("regular", "deputy", "newcomer", "invited", "barred"),
     )
 
-    expect try_renaming(landlord, id_of(landlord, name), name, "Zed") == ""
+    expect try_renaming(landlord, person_listed(landlord, name).id, name, "Zed") == ""
     expect landlord.send(Server.people.list()) == before.map(person => if person.name == name {
       Person { ..person, name: "Zed" }
     } else {
@@ -127,14 +107,14 @@ test "a landlord renames anyone, and the list of people is otherwise as it was" 
 
 test "only a landlord renames someone else, and only someone who's there" with scenarios {
   play(() => {
-    (landlord, (ann, _), dave) = (signed_in("landlord"), invited("Ann"), joined("Dave"))
-    renaming = Server.people.rename(invited("Bo").1, Edit.of("Bo", "Stranger"))
+    (landlord, ann, dave) = (signed_in("landlord"), regular("Ann"), joined("Dave"))
+    renaming = Server.people.rename(id_of(regular("Bo")), Edit.of("Bo", "Stranger"))
     for caller in [ann, dave] {
       expect caller.send(renaming) fails e and e.kind is :forbidden
     }
 
     landlord.send(Server.people.invite("Cy", "cy@example.com", :regular))
-    cy_id = id_of(landlord, "Cy")
+    cy_id = person_listed(landlord, "Cy").id
     landlord.send(Server.people.withdraw(cy_id))
     expect try_renaming(landlord, cy_id, "Someone who left", "Cy") == "There's no such person."
   })
@@ -142,7 +122,8 @@ test "only a landlord renames someone else, and only someone who's there" with s
 
 test "if a landlord and a name's owner change it at once, one of them is refused" with scenarios {
   play(() => {
-    (landlord, (ann, ann_id)) = (signed_in("landlord"), invited("Ann"))
+    (landlord, ann) = (signed_in("landlord"), regular("Ann"))
+    ann_id = id_of(ann)
     (landlords, anns) = simulate(
       only: [],
       () => tasks.all(
@@ -162,8 +143,8 @@ test "if a landlord and a name's owner change it at once, one of them is refused
 
 test "if two people are given the same name at once, only one gets it" with scenarios {
   play(() => {
-    (landlord, (mo, _)) = (signed_in("landlord"), invited("Mo", :landlord))
-    (ann_id, bo_id) = (invited("Ann").1, invited("Bo").1)
+    (landlord, mo) = (signed_in("landlord"), landlord_called("Mo"))
+    (ann_id, bo_id) = (id_of(regular("Ann")), id_of(regular("Bo")))
     (first, second) = simulate(
       only: [],
       () => tasks.all(
@@ -191,8 +172,8 @@ fn badges_of(office: BrowserTab, name: Str) -> List<Text> {
 
 test "renaming a barred stranger frees their name, by the usual rules" with scenarios, test_tabs {
   play(() => {
-    ((lee, _), _) = (invited("Lee", :landlord), joined("Dave"))
-    lee.send(Server.people.set_disabled(id_of(lee, "Dave"), true))
+    (lee, _) = (landlord_called("Lee"), joined("Dave"))
+    lee.send(Server.people.set_disabled(person_listed(lee, "Dave").id, true))
     office = lee.open_tab("/people")
     begin_renaming(office, "Dave")
     save_name(office, "Stranger")
@@ -219,7 +200,7 @@ test "renaming a barred stranger frees their name, by the usual rules" with scen
 
 test "an edit is refused if the name has changed since it began" with scenarios, test_tabs {
   play(() => {
-    (office, (ann, _)) = (invited("Lee", :landlord).0.open_tab("/people"), invited("Ann"))
+    (office, ann) = (landlord_called("Lee").open_tab("/people"), regular("Ann"))
     wait(2s)
     begin_renaming(office, "Ann")
     if each(true, false) { office.type("New name", "Big") }
@@ -240,12 +221,12 @@ test "an edit is refused if the name has changed since it began" with scenarios,
 
 test "every screen shows a new name, in an ended season too" with scenarios, test_tabs {
   play(() => {
-    (landlord, (ann, ann_id), (bo, _)) = (open_season(), invited("Ann"), invited("Bo"))
+    (landlord, ann, bo) = (open_season(), regular("Ann"), regular("Bo"))
     fixture = game_after(ann, bo, [101])
     bo.send(Server.moves.confirm(fixture.seen()))
     landlord.send(Server.seasons.end(1))
     tab = ann.open_tab("/")
-    expect try_renaming(landlord, ann_id, "Ann", "Big Ann") == ""
+    expect try_renaming(landlord, id_of(ann), "Ann", "Big Ann") == ""
 
     expect becomes_true(2s, () => tab.texts(css(".plaque")) == ["Champion Big Ann on 131"])
     expect tab.texts(css(".rung")) == ["1 Big Ann 131 W", "2 Bo 86 L"]

@@ -4,11 +4,10 @@ import calls { Edit, Seen }
 import server/access_test { Customer }
 import server/request_search
 import server/scenarios { TestClient }
-import ./account { signed_in }
 import ./board
 import ./games
 import ./handicap { Limits }
-import ./helpers { beat, game_after, id_of, regular }
+import ./helpers { beat, game_after, id_of, regular, signed_in }
 import ./main { play }
 import ./moves
 import ./people
@@ -41,6 +40,7 @@ test "no generated request breaks a rule between seasons" (seed: Seed) {
 // the players free, and the names, limits and starts as they began.
 fn set_up_season(name: Str) -> Customer {
   (landlord, player, rival) = (signed_in("landlord"), regular(name), regular("rival-{name}"))
+  _ = landlord.send(Server.people.list())  // The search takes its ids from replies.
   end_any_season(landlord)
   terms = Terms { name, limits: tiny_limits }
   landlord.send(Server.seasons.open(terms))

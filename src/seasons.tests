@@ -1,13 +1,11 @@
 import test_tabs { css }
-import server/scenarios { becomes_true, TestClient }
-import ./account { signed_in }
+import server/scenarios { becomes_true }
 import ./helpers {
-  beat, challenged, change_winter, double_limits, game_after, open_season, refusal, regular,
-  test_limits, winter,
+  beat, challenged, change_winter, double_limits, game_after, landlord_called, open_season, refusal,
+  regular, signed_in, test_limits, winter,
 }
 import ./main { play }
 import ./moves
-import ./people { invited }
 
 with scenarios
 
@@ -36,7 +34,7 @@ test "a screen that still shows last season can't change or end either one" {
 
 test "an edit from a screen that still shows the old limits doesn't undo the new ones" {
   play(() => {
-    (first, (second, _)) = (open_season(), invited("ann", :landlord))
+    (first, second) = (open_season(), landlord_called("ann"))
     newer = Limits { ..test_limits, longest: 201 }
     expect change_winter(first, test_limits, newer) == ""
     expect change_winter(second, test_limits, Limits { ..test_limits, longest: 171 }) != ""
@@ -46,7 +44,7 @@ test "an edit from a screen that still shows the old limits doesn't undo the new
 
 test "a regular can't open, change or end a season" {
   play(() => {
-    (ann, _) = invited("ann")
+    ann = regular("ann")
     expect refusal(ann, Server.seasons.open(winter())) == "Only the landlord can do that."
     _ = open_season()
     change = Server.seasons.change(1, Edit.of(winter(), winter(handicap.usual_limits)))

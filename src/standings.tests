@@ -2,10 +2,9 @@
 import test_tabs { BrowserTab, css }
 import server/scenarios { becomes_true, move_clock, TestClient, wait }
 import ../share/darts { Total }
-import ./account { signed_in }
 import ./helpers {
   after_winter, beat, carried_spring, change_spring, double_limits, Fixture, game_after, id_of,
-  in_spring, level_spring, open_season, regular, test_limits,
+  in_spring, level_spring, open_season, regular, signed_in, test_limits,
 }
 import ./main { play }
 import ./moves

@@ -6,26 +6,25 @@ import ./handicap { Limits }
 import ./helpers { double_limits, Fixture, game_after, open_season, refusal, regular }
 import ./main { play }
 import ./moves
-import ./standings { rows }
+import ./screen_helpers { enter, rows, watch }
 
 with scenarios, test_tabs
 
 // A game, with the screen of whoever challenged and of their opponent.
 fn begin(home: TestClient, away: TestClient) -> (Fixture, BrowserTab, BrowserTab) {
   fixture = game_after(home, away, [])
-  (fixture, home.open_tab("/games/{fixture.id}"), away.open_tab("/games/{fixture.id}"))
+  (fixture, watch(home, fixture), watch(away, fixture))
 }
 
-// Returns the answers that the player is offered, which are none if they aren't asked.
-fn enter(tab: BrowserTab, total: Int) -> List<Text> {
-  tab.type("Total for this turn", "{total}")
-  tab.click("Enter")
+// Enters the total. There are no answers if the player isn't asked about a double.
+fn answers_offered(tab: BrowserTab, total: Int) -> List<Text> {
+  enter(tab, total)
   wait(2s)
   tab.texts(css(".hit, .no-double"))
 }
 
 fn throw(tab: BrowserTab, total: Int, answer: Str? = none) {
-  expect enter(tab, total).is_empty() == (answer is none)
+  expect answers_offered(tab, total).is_empty() == (answer is none)
   if answer is some(label) { tap(tab, label) }
 }
 
@@ -87,7 +86,7 @@ test "an impossible double isn't offered, and a finish counts once it's confirme
     tap(bos, "Confirm the result")
 
     (_, anns_next, bos_next) = begin(ann, bo)
-    expect enter(anns_next, 131).join(" ")
+    expect answers_offered(anns_next, 131).join(" ")
       == "D7 D10 D12 D13 D15 D16 D17 D18 D19 D20 Bull No double"
     tap(anns_next, "D16")
     expect anns_next.is_visible("You won") and best_finish_of_leader(ann) == "101"
@@ -112,7 +111,7 @@ test "159 has no way out and asks nothing, and 170 has only the Bull" {
 
     (next, bos_next, _) = begin(bo, ann)
     expect next.left() == (170, 144) and bos_next.is_visible("Out with T20, T20, Bull")
-    expect enter(bos_next, 170) == ["Bull", "No double"]
+    expect answers_offered(bos_next, 170) == ["Bull", "No double"]
   })
 }
 

@@ -1,25 +1,22 @@
 // A game's screen, as each of the people around it sees it.
 import calls { Seen }
 import test_tabs { BrowserTab, css }
-import server/scenarios { becomes_true, TestClient, wait }
+import server/scenarios { becomes_true, wait }
 import ./account
 import ./games
 import ./handicap { Limits }
 import ./helpers {
-  beat, challenged, double_limits, Fixture, game_after, id_of, landlord_called, member, open_season,
-  regular, signed_in, test_limits,
+  beat, challenged, double_limits, game_after, id_of, landlord_called, member, open_season, regular,
+  signed_in, test_limits,
 }
 import ./main { play }
 import ./moves
 import ./people
 import ./roles { Role }
+import ./screen_helpers { enter, watch }
 import ./seasons
 
 with scenarios, test_tabs
-
-fn watch(person: TestClient, fixture: Fixture) -> BrowserTab {
-  person.open_tab("/games/{fixture.id}")
-}
 
 fn buttons(tab: BrowserTab) -> List<Text> { tab.texts(css(".controls button:not(form *)")) }
 
@@ -133,7 +130,7 @@ test "a landlord who hasn't lost is offered a call-off, and only their own take-
     (_, lee, ann) = (open_season(), landlord_called("Lee"), regular("Ann"))
     lees = watch(lee, game_after(ann, lee, [60]))
     expect buttons(lees) == ["Call it off"]
-    enter(lees, "101")
+    enter(lees, 101)
     expect buttons(lees) == ["Confirm the result", "Take back my 101", "Call it off"]
   })
 }
@@ -266,12 +263,6 @@ test "Rematch is offered just if that challenge would be accepted" (
 
 // ## Entering turns
 
-fn enter(tab: BrowserTab, total: Str) {
-  wait(1s)
-  tab.type("Total for this turn", total)
-  tab.click("Enter")
-}
-
 fn press_keys(tab: BrowserTab, keys: [Str]) {
   for key in keys { tab.click(css("form button", text: key)) }
 }
@@ -282,12 +273,13 @@ test "two players count down to zero, each on their own screen" {
     fixture = game_after(ann, bo, [])
     (anns, bos) = (watch(ann, fixture), watch(bo, fixture))
     expect not bos.is_visible("Enter")
-    enter(anns, "60")
+    enter(anns, 60)
     expect not anns.is_visible("Enter")
-    enter(bos, "0")
-    enter(anns, "45")
-    enter(bos, "85")
-    enter(anns, "41")
+    for (tab, total) in [(bos, 0), (anns, 45), (bos, 85), (anns, 41)] {
+      wait(1s)  // The last turn has to reach this screen.
+      enter(tab, total)
+    }
+
     expect anns.is_visible("You won") and anns.texts(css(".left")) == ["0", "16"]
     expect becomes_true(1s, () => bos.is_visible("Ann won")) and not bos.is_visible("Enter")
   })
@@ -319,7 +311,7 @@ test "a turn counts once, whatever the pub's wifi does" {
     fixture = game_after(ann, bo, [])
     tab = watch(ann, fixture)
     tab.set_network(each(:lost_request(1), :lost_reply(1), :late_request(20s), :repeat(20s)))
-    enter(tab, "26")
+    enter(tab, 26)
     wait(10s)
     bo.send(Server.moves.throw(fixture.seen(), 45))
     wait(45s)
@@ -333,7 +325,7 @@ test "a turn that crosses with the opponent's take-back isn't counted, and its t
     fixture = game_after(ann, bo, [60])
     tab = watch(bo, fixture)
     tab.set_network(:late_request(1s))
-    enter(tab, "45")
+    enter(tab, 45)
     ann.send(Server.moves.take_back(fixture.seen()))
     wait(5s)
     expect tab.has_text(css("body"), "The game had moved on before that arrived")
@@ -372,14 +364,14 @@ test "just the possible doubles are offered, and the player can go back to corre
     (_, ann, bo) = (open_season(limits: double_limits), regular("Ann"), regular("Bo"))
     fixture = game_after(ann, bo, [94, 0])
     (tab, before) = (watch(ann, fixture), fixture.details())
-    enter(tab, "7")
+    enter(tab, 7)
     expect answers(tab) == "D1, D2, D3, No double, Change total"
     tab.press("enter")
     tab.click("Change total")
     expect tab.value("Total for this turn") == "7" and tab.is_focused("Total for this turn")
     expect fixture.details() == before
 
-    enter(tab, "3")
+    enter(tab, 3)
     expect fixture.left() == (4, 101)
   })
 }
@@ -389,7 +381,7 @@ test "a total and its double count once, whatever the pub's wifi does" {
     (_, ann, bo) = (open_season(limits: double_limits), regular("Ann"), regular("Bo"))
     fixture = game_after(ann, bo, [])
     tab = watch(ann, fixture)
-    enter(tab, "101")
+    enter(tab, 101)
     tab.set_network(each(:lost_request(1), :lost_reply(1), :late_request(20s), :repeat(20s)))
     tab.click("D20")
     wait(1m)
@@ -403,7 +395,7 @@ test "a double that crosses with the opponent's take-back isn't counted, and its
     (_, ann, bo) = (open_season(limits: double_limits), regular("Ann"), regular("Bo"))
     fixture = game_after(ann, bo, [60])
     tab = watch(bo, fixture)
-    enter(tab, "101")
+    enter(tab, 101)
     tab.set_network(:late_request(1s))
     tab.click("Bull")
     ann.send(Server.moves.take_back(fixture.seen()))
@@ -448,7 +440,7 @@ test "the game's screen says why each turn was bust, and remarks on the latest" 
       == ["119 leaves 40", "41 bust 40 it would go below zero", "40 bust 40 no double"]
     expect tab.texts(css(".controls [role=status] p")) == ["Bo's 40 was bust: no double."]
 
-    enter(tab, "0")
+    enter(tab, 0)
     expect tab.count(css(".controls [role=status] p")) == 0
   })
 }

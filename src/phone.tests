@@ -12,6 +12,7 @@ import ./helpers {
 }
 import ./main { play }
 import ./moves
+import ./screen_helpers { enter, watch }
 import ./seasons
 
 with scenarios, test_tabs
@@ -47,8 +48,7 @@ test "a phone shows all 21 doubles at once, each big enough to tap" {
   play(() => {
     (_, ann, bo) = (open_season(limits: double_limits), regular("Ann"), regular("Bo"))
     tab = on_phone(ann, "/games/{game_after(ann, bo, [51, 100]).id}")
-    tab.type("Total for this turn", "50")
-    tab.click("Enter")
+    enter(tab, 50)
     (keys, nav) = (tab.bounding_boxes(css(".doubles button")), tab.bounding_box(css("nav")))
     expect keys.size == 21 + 2 and not tab.overflows_horizontally(css("html"))
     expect keys.all(key => key.width >= 44.0 and key.height >= 44.0 and key.y + key.height <= nav.y)
@@ -158,7 +158,7 @@ test "each round's two turns are level, however many busts have their reasons sh
   play(() => {
     inn = in_spring(Limits { ..carried_spring, finish: :double_from(131) })
     fixture = game_after(inn.cy, inn.ed, [130, 110, 99, 0, 45, 0, 31, 0])
-    tab = inn.ed.open_tab("/games/{fixture.id}")
+    tab = watch(inn.ed, fixture)
     for width in widths {
       tab.resize(width, 740)
       expect tab.texts(css(".why"))
@@ -187,7 +187,7 @@ test "rounds are level when the challenger throws second, and the last is half p
 
     bo.send(Server.moves.accept(fixture.seen()))
     for total in [140, 1, 100, 99, 0] { expect fixture.try_throw(Total(total)) == "" }
-    tab = ann.open_tab("/games/{fixture.id}")
+    tab = watch(ann, fixture)
     for width in widths {
       tab.resize(width, 740)
       away = chalk_heights(tab, "away")

@@ -9,6 +9,7 @@ import ./helpers {
 import ./main { play }
 import ./moves
 import ./people
+import ./screen_helpers { rows }
 import ./seasons
 
 with scenarios, test_tabs
@@ -284,10 +285,6 @@ test "lines fade just while another name on that chart is shown as picked" (draw
 }
 
 // ## A season's own screen
-
-pub fn rows(tab: BrowserTab) -> List<Text> {
-  tab.texts(css("tbody td")).chunks(tab.count(css("thead th"))).map(cells => cells.join("|"))
-}
 
 test "the table counts a bust as no points, and leaves out a game that was called off" {
   play(() => {

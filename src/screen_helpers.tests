@@ -1,0 +1,47 @@
+// What the tests share for working the page, and for reading it back.
+import test_tabs { BrowserTab, css }
+import server/scenarios { checkpoint, TestClient }
+import ../share/joining { anyone_may_join }
+import ./helpers { Fixture, mailed_code, regular }
+
+// ## People
+
+pub fn join_by_form(tab: BrowserTab, name: Str) {
+  if not anyone_may_join {
+    _ = regular(name)
+    return sign_in_by_form(tab, name, "a-password")
+  }
+
+  tab.click("Create an account")
+  tab.type("Email", "{name}@example.com")
+  tab.type("Name", name)
+  tab.type("Password", "a-password")
+  since = checkpoint()
+  tab.click("Join")
+  tab.type("Code", mailed_code(name, since))
+  tab.click("Join")
+}
+
+pub fn sign_in_by_form(tab: BrowserTab, name: Str, password: Str) {
+  tab.type("Email", "{name}@example.com")
+  tab.type("Password", password)
+  tab.click("Sign in")
+}
+
+// ## Games
+
+pub fn watch(person: TestClient, fixture: Fixture) -> BrowserTab {
+  person.open_tab("/games/{fixture.id}")
+}
+
+pub fn enter(tab: BrowserTab, total: Int) {
+  tab.type("Total for this turn", "{total}")
+  tab.click("Enter")
+}
+
+// ## Tables and charts
+
+// Each row of the screen's table, with "|" between its cells.
+pub fn rows(tab: BrowserTab) -> List<Text> {
+  tab.texts(css("tbody td")).chunks(tab.count(css("thead th"))).map(cells => cells.join("|"))
+}

@@ -1,10 +1,9 @@
 // Joining, signing in and signing out.
-import test_tabs { css, open_tab }
+import test_tabs { open_tab }
 import server/scenarios { anonymous, checkpoint }
-import ./helpers { joined, mailed_code, post_join, regular, signed_in }
+import ./helpers { joined, mailed_code, post_join, regular }
 import ./main { play }
-import ./people
-import ./screen_helpers { join_by_form, sign_in_by_form }
+import ./screen_helpers { sign_in_by_form }
 
 test "signing in takes the right password, which its owner can change" with scenarios, test_tabs {
   play(() => {
@@ -28,48 +27,6 @@ test "nobody joins without the code that was mailed to their address" with scena
     refusal = if anyone_may_join { "That code is wrong" } else { "You need an invitation" }
     expect post_join("bo", code).contains(refusal)
     expect anonymous().send(Server.account.sign_in("bo@example.com", "a-password")) fails _
-  })
-}
-
-test "no two people have the same name, whether they join with it or change to it"
-    with scenarios, test_tabs {
-  play(() => {
-    taken = "Someone here already goes by that name. Try a nickname."
-    tab = joined("ann").open_tab("/account")
-    tab.type("Name on the board", " LANDLORD ")
-    tab.click("Save name")
-    expect tab.is_visible(taken)
-    tab.type("Name on the board", "Bo")
-    tab.click("Save name")
-    expect tab.has_text(css(".shell > header"), "Bo")
-
-    second = open_tab("/", browser: "phone")
-    join_by_form(second, "bo")
-    expect second.is_visible(taken)
-    second.type("Name", "Big Bo")
-    second.click("Join")
-    expect second.has_text(css(".shell > header"), "Big Bo")
-  })
-}
-
-test "a name can't pass for another, be blank or reverse the figures after it" with scenarios {
-  play(() => {
-    landlord = signed_in("landlord")
-    landlord.send(Server.people.invite("Big Bo", "bo@example.com", :regular))
-    (name, reason) = each(
-      ("Big  Bo", "already goes by that name"),
-      ("Big Bo\u{200b}", "already goes by that name"),
-      ("\u{200b}", "hidden characters"),
-      ("Ann\u{202e}", "hidden characters"),
-    )
-    expect joined("ann").post_call(Server.account.rename(Edit.of("ann", name))).contains(reason)
-    expect landlord.post_call(Server.people.invite(name, "cy@example.com", :regular))
-      .contains(reason)
-
-    since = checkpoint()
-    _ = post_join("di", none)
-    joining = Server.account.join(name, "di@example.com", "a-password", mailed_code("di", since))
-    expect anonymous().post_call(joining).contains(reason)
   })
 }
 

@@ -6,7 +6,7 @@ import server/scenarios {
 import ../share/darts { Total }
 import ../share/doubles { Answer }
 import ../share/joining { anyone_may_join }
-import ./account
+import ./account { UserName }
 import ./board
 import ./game { Stamp }
 import ./games { Details }
@@ -93,6 +93,11 @@ pub fn person_listed(landlord: TestClient, name: Str) -> Person {
 
 pub fn names_on_board(viewer: TestClient) -> List<Text> {
   viewer.send(Server.board.regulars()).map(regular => regular.name)
+}
+
+// Renames someone else, and returns the `refusal`.
+pub fn try_renaming(caller: TestClient, id: Str, from: UserName, to: UserName) -> Text {
+  refusal(caller, Server.people.rename(id, Edit.of(from, to)))
 }
 
 // ## Seasons

@@ -1,13 +1,14 @@
 import tasks
-import test_tabs { BrowserTab, css }
-import server/scenarios { becomes_true, checkpoint, TestClient, wait }
+import test_tabs { css }
+import server/scenarios { becomes_true, checkpoint, wait }
 import ./account
 import ./helpers {
   game_after, id_of, joined, landlord_called, link_works, mailed_code, names_on_board, open_season,
-  person_listed, refusal, regular, signed_in,
+  person_listed, regular, signed_in, try_renaming,
 }
 import ./main { play }
 import ./moves
+import ./screen_helpers { begin_renaming, save_name }
 import ./seasons
 
 test "the landlord invites another, demotes them, and bars them" with scenarios, test_tabs {
@@ -75,13 +76,7 @@ test "a landlord can bar another, even the first, but not themselves" with scena
 }
 
 // ## Renaming
-
-const taken = "Someone here already goes by that name. Try a nickname."
-
-// Returns what the caller is told, or "" if the name is saved.
-fn try_renaming(caller: TestClient, id: Str, from: UserName, to: UserName) -> Text {
-  refusal(caller, Server.people.rename(id, Edit.of(from, to)))
-}
+// names.tests has which names may be given.
 
 test "a landlord renames anyone, and the list of people is otherwise as it was" with scenarios {
   play(() => {
@@ -138,63 +133,6 @@ test "if a landlord and a name's owner change it at once, one of them is refused
     } else {
       expect landlords == renamed_meanwhile and anns.status() == 200 and name == "Annie"
     }
-  })
-}
-
-test "if two people are given the same name at once, only one gets it" with scenarios {
-  play(() => {
-    (landlord, mo) = (signed_in("landlord"), landlord_called("Mo"))
-    (ann_id, bo_id) = (id_of(regular("Ann")), id_of(regular("Bo")))
-    (first, second) = simulate(
-      only: [],
-      () => tasks.all(
-        () => try_renaming(landlord, ann_id, "Ann", "Ace"),
-        () => try_renaming(mo, bo_id, "Bo", "ACE"),
-      ),
-    )
-    expect [first, second].sorted() == ["", taken]
-  })
-}
-
-fn begin_renaming(office: BrowserTab, name: Str) {
-  office.click("More for {name}")
-  office.click("Rename")
-}
-
-fn save_name(office: BrowserTab, name: Str) {
-  office.type("New name", name)
-  office.click("Save name")
-}
-
-fn badges_of(office: BrowserTab, name: Str) -> List<Text> {
-  office.texts(css("li:has([aria-label='More for {name}']) .badge"))
-}
-
-test "renaming a barred stranger frees their name, by the usual rules" with scenarios, test_tabs {
-  play(() => {
-    (lee, _) = (landlord_called("Lee"), joined("Dave"))
-    lee.send(Server.people.set_disabled(person_listed(lee, "Dave").id, true))
-    office = lee.open_tab("/people")
-    begin_renaming(office, "Dave")
-    save_name(office, "Stranger")
-    expect badges_of(office, "Stranger") == ["Barred"]
-
-    office.type("Their name", "Dave")
-    office.type("Their email", "real-dave@example.com")
-    office.click("Invite")
-    expect badges_of(office, "Dave") == ["Invited"]
-
-    begin_renaming(office, "Stranger")
-    (name, reason) = each(
-      (Text("DAVE"), taken),
-      (Text(" "), "Enter a name of up to 30 characters."),
-      ("x".repeat(31), "Enter a name of up to 30 characters."),
-      (Text("Ed\u{202e}"), "That name has hidden characters. Type it again."),
-    )
-    save_name(office, name)
-    expect office.has_text(css("dialog form"), reason)
-    office.click("Cancel")
-    expect office.is_visible("More for Stranger")
   })
 }
 

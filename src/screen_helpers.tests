@@ -28,6 +28,17 @@ pub fn sign_in_by_form(tab: BrowserTab, name: Str, password: Str) {
   tab.click("Sign in")
 }
 
+// This opens the dialog under People.
+pub fn begin_renaming(office: BrowserTab, name: Str) {
+  office.click("More for {name}")
+  office.click("Rename")
+}
+
+pub fn save_name(office: BrowserTab, name: Str) {
+  office.type("New name", name)
+  office.click("Save name")
+}
+
 // ## Games
 
 pub fn watch(person: TestClient, fixture: Fixture) -> BrowserTab {

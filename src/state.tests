@@ -6,6 +6,9 @@ import ../share/doubles { Double }
 import ./game { Stage }
 import ./scoring { leg_after, only_home }
 
+// Only this module can make a State, and names.tests needs one.
+pub fn empty_pub() -> State { State {} }
+
 // Ann, Bo and Cy are regulars.
 fn pub_with_regulars() -> State {
   var sample = State {}
@@ -54,8 +57,6 @@ test "an unused invitation is from a landlord who isn't barred" {
   expect (tx.broken_rule is none) == (role is :landlord and not is_barred)
 }
 
-// ## Names
-
 test "nobody takes a name that reads the same as someone else's" {
   var before = pub_with_regulars()
   double = Player { name: "ann\u{200b}", is_regular: true }
@@ -66,90 +67,6 @@ test "nobody takes a name that reads the same as someone else's" {
   before.players.put("bo", double)
   expect before.allows("lou", db => db.set_regular("bo", false))
   expect before.allows("bo", db => db.set_name("bo", "Bo"))
-}
-
-pub fn chars_with(property: Str) -> List<Char> {
-  ranges = unicode.property_ranges(property) else panic("not a Unicode property")
-  var found = List<Char>()
-  for range in ranges.chunks(2) {
-    for code in range[0]..=range[1] { found.push(Char(u32(code))) }
-  }
-
-  found
-}
-
-const spaces = chars_with("White_Space") + ['\u{2800}']
-
-// Most of the invisible code points are unassigned, and would crowd out those in use.
-const unseen = chars_with("Default_Ignorable_Code_Point")
-  .filter(char => unicode.category(char) is not :unassigned)
-
-const symbols = chars_with("P") + chars_with("S")
-
-// These all differ in a letter, an accent or a digit. The last two need their invisible joiners.
-const distinct_names: List<Text> = [
-  "Big Bo",
-  "Big Bo 2",
-  "Zoë B",
-  "Zoe B",
-  "李 明",
-  "Işık",
-  "İpek",
-  "राम",
-  "रीमा",
-  "Bo 👩\u{200d}🚒",
-  "علی\u{200c}رضا",
-]
-
-// Ways to type a name differently that leave it the same name to a reader.
-type Disguise =
-  | capitals
-  | turkish_capitals
-  | split_accents
-  | no_spaces
-  | space(choice: u8, at: u8)
-  | invisible(choice: u16, at: u8)
-  | symbol(choice: u16, at: u8)
-
-type Disguises = List<Disguise> where it.size <= 6  // More would seldom fit in a name.
-
-fn Disguise.apply(self, name: Str) -> Text {
-  match self {
-    :capitals => unicode.upper(name)
-    :turkish_capitals => unicode.upper(name.replace("i", "İ"))
-    :split_accents => unicode.nfd(name)
-    :no_spaces => name.replace(" ", "")
-    :space(choice, at) => with_char(name, spaces[Int(choice) % spaces.size], at)
-    :invisible(choice, at) => with_char(name, unseen[Int(choice) % unseen.size], at)
-    :symbol(choice, at) => {
-      // Among a letter's split accents, a symbol would take some of them from it.
-      symbol = symbols[Int(choice) % symbols.size]
-      if at % 2 == 0 { "{symbol}{name}" } else { "{name}{symbol}" }
-    }
-  }
-}
-
-fn with_char(name: Str, char: Char, at: u8) -> Text {
-  head = name.first_bytes(Int(at) % (name.size + 1))
-  "{head}{char}{name[head.size..]}"
-}
-
-test "a name is free just if its letters or digits differ from the rest" (disguises: Disguises) {
-  var db = State {}
-  for name in distinct_names { db.set_name(name, name) }
-  for name in distinct_names + [" "] {
-    var typed = name
-    for disguise in disguises { typed = disguise.apply(typed) }
-    disguised = UserName.of(typed) else continue
-    expect db.set_name("impostor", disguised) fails _
-  }
-}
-
-test "no name has a character that controls how the text around it is drawn" {
-  var db = State {}
-  for control in chars_with("Bidi_Control") + chars_with("Cc") {
-    expect db.set_name("ann", "Ann{control}") fails _
-  }
 }
 
 // ## Seasons

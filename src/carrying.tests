@@ -13,6 +13,7 @@ import ./helpers {
 import ./main { play }
 import ./moves
 import ./people
+import ./screen_helpers { bar, rows, style_of }
 import ./seasons { Terms }
 import ./standings
 
@@ -318,5 +319,114 @@ test "a tick that the first challenge overtakes is refused, and can be taken off
     expect tab.has_text(css("form"), is_fixed)
     tab.click(box)
     expect tab.is_disabled(box) and not tab.is_checked(box)
+  })
+}
+
+// ## The charts and the table
+
+const were_carried = "Starts were carried over from Winter"
+
+test "carried starts are shown with no places, figures or leader, and last season is as it was"
+    with test_tabs {
+  play(() => {
+    inn = after_winter()
+    (winter, winter_rows) =
+      (inn.ed.send(Server.standings.of_season(1)), rows(inn.ed.open_tab("/seasons/1")))
+    _ = open_season("Spring", carried_spring)
+    tab = regular("Flo").open_tab("/")
+    expect tab.texts(css(".rung")) == [
+      "– Ann 151 Yet to play",
+      "– Cy 131 Yet to play",
+      "– Ed 111 Yet to play",
+      "– Flo 111 Yet to play",
+      "– Lee 111 Yet to play",
+      "– Di 86 Yet to play",
+      "– Bo 81 Yet to play",
+    ]
+    expect bar(tab, 1) == "left: 100%; width: 0%;" and bar(tab, 3) == "left: 42%; width: 0%;"
+    expect tab.is_visible(were_carried) and tab.count(css(".plaque")) == 0
+    expect not tab.screen().contains("From 111")
+    expect tab.is_visible(
+      "A win adds 30 and a loss takes off 15. Anyone with no start to carry over begins on 111."
+    )
+
+    tab.click("Averages and results")
+    expect tab.is_visible(were_carried) and tab.count(css(".plaque")) == 0
+    expect rows(tab) == [
+      "Ann||151|0|0|0|||",
+      "Cy||131|0|0|0|||",
+      "Ed||111|0|0|0|||",
+      "Flo||111|0|0|0|||",
+      "Lee||111|0|0|0|||",
+      "Di||86|0|0|0|||",
+      "Bo||81|0|0|0|||",
+    ]
+
+    beat(inn.bo, inn.ann)
+    tab.visit("/seasons/1")
+    expect inn.ed.send(Server.standings.of_season(1)) == winter and rows(tab) == winter_rows
+    expect tab.texts(css(".plaque")) == ["Champion Ann on 151"] and not tab.is_visible(were_carried)
+  })
+}
+
+test "a season that carries nothing doesn't say that it does" with test_tabs {
+  play(() => {
+    tab = in_spring(level_spring).ann.open_tab("/")
+    expect tab.texts(css(".rung b")) == List.filled(6, Text("111"))
+    expect tab.is_visible("From 111, a win adds 30 and a loss takes off 15.")
+    expect not tab.screen().contains("carr")
+  })
+}
+
+test "bars and lines begin from carried starts, and the longest doesn't win without a game"
+    with test_tabs {
+  play(() => {
+    inn = in_spring()
+    beat(inn.bo, inn.cy)
+    tab = inn.ann.open_tab("/")
+    expect tab.texts(css(".rung"))[..3] == ["1 Cy 116 L", "2 Bo 111 W", "– Ann 151 Yet to play"]
+    expect tab.texts(css(".plaque")) == ["Leader Cy on 116"]
+
+    // Of the 70 points from 81 to 151, Cy has gone from 50 along to 35, and Bo from 0 to 30.
+    expect bar(tab, 1) == "left: 50%; width: 21%;" and bar(tab, 2) == "left: 0%; width: 42%;"
+    expect tab.attribute(css(".below .opening"), "style") == "left: 71%;"
+    expect tab.attribute(css(".below .tip"), "style") == "left: 50%;"
+
+    inn.lee.send(Server.seasons.end(2))
+    ended = inn.ann.open_tab("/seasons/2")
+    expect ended.texts(css(".plaque")) == ["Champion Cy on 116"] and ended.is_visible(were_carried)
+
+    // The top of the drawing is Cy's 131, and the bottom is Bo's 81.
+    for screen in [tab, ended] {
+      expect screen.attribute(css(".plot svg"), "viewBox") == "0 0 1 50"
+      lines = ["Bo", "Cy"].map(
+        name => screen.attribute(css("polyline.{style_of(screen, name)}"), "points") else ""
+      )
+      expect lines == ["0,50 0,50 1,20 1,20", "0,0 0,0 1,15 1,15"]
+    }
+  })
+}
+
+test "nobody is champion of a season that has carried starts and no games" with test_tabs {
+  play(() => {
+    lee = in_spring().lee
+    lee.send(Server.seasons.end(2))
+    expect lee.open_tab("/seasons").texts(css(".honors b")) == ["No games were played", "Ann, 151"]
+  })
+}
+
+test "a bar stays on its track if new limits leave out the start that it began from"
+    with test_tabs {
+  play(() => {
+    inn = in_spring()
+    beat(inn.bo, inn.ann)
+    tight = Limits { ..carried_spring, shortest: 86, longest: 141 }
+    expect change_spring(inn.lee, carried_spring, tight) == ""
+
+    // Of the 55 points from 86 to 141, Ann is 50 along and Bo 25. They began on 151 and 81.
+    tab = inn.ann.open_tab("/")
+    expect bar(tab, 1) == "left: 90%; width: 10%;" and bar(tab, 2) == "left: 0%; width: 45%;"
+    expect tab.count(css(".opening")) == 4
+    expect tab.attribute(css(".plot svg"), "viewBox") == "0 0 1 70"
   })
 }

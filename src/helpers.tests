@@ -202,3 +202,21 @@ pub fn Fixture.left(self) -> (Int, Int) {
   scores = @details().summary.scores
   (scores.home.left, scores.away.left)
 }
+
+// Plays four games, and returns the landlord. Starts run from 81 to 151.
+//
+//                 Ann  Bo   Cy
+//                 101  101  101
+//   Ann beats Bo  131  86
+//   Cy beats Ann  116       131
+//   Bo beats Cy        116  116
+//   Cy beats Bo        101  146
+pub fn short_season() -> TestClient {
+  (landlord, ann, bo, cy) = (open_season(), regular("Ann"), regular("Bo"), regular("Cy"))
+  bo.send(Server.moves.confirm(game_after(ann, bo, [60, 26, 140, 45, 41]).seen()))
+  landlord.send(Server.moves.call_off(game_after(ann, cy, [101]).seen()))
+  landlord.send(Server.moves.confirm(game_after(ann, cy, [85, 101]).seen()))
+  beat(bo, cy)
+  beat(cy, bo)
+  landlord
+}

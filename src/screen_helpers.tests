@@ -56,3 +56,18 @@ pub fn enter(tab: BrowserTab, total: Int) {
 pub fn rows(tab: BrowserTab) -> List<Text> {
   tab.texts(css("tbody td")).chunks(tab.count(css("thead th"))).map(cells => cells.join("|"))
 }
+
+// Where the bar is drawn in this row of the board's chart, counting from 1.
+pub fn bar(tab: BrowserTab, row: Int) -> Text? {
+  tab.attribute(css(".rung:nth-child({row}) .bar"), "style")
+}
+
+// The classes that give a player's line and its key in the legend their color and dashes.
+pub fn style_of(tab: BrowserTab, name: Str) -> Text {
+  position = 1 + (tab.texts(css(".legend button")).find(name) else panic("they have no line"))
+  line =
+    tab.attribute(css("polyline:nth-of-type({position})"), "class") else panic("it has no class")
+  key = tab.attribute(css(".legend button", text: name), "class") else panic("it has no class")
+  expect key.ends_with(line)
+  line
+}

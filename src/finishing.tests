@@ -1,4 +1,4 @@
-// Whole games that finish on a double, played on each player's screen. test/earlier_data.py has
+// Whole games that finish on a double, played on each player's screen. test/before_doubles.py has
 // one that began before there were finishes.
 import test_tabs { BrowserTab, css }
 import server/scenarios { TestClient, wait }

@@ -1,10 +1,13 @@
 """What the scripts share: starting the built server, and calling it."""
+import contextlib
 import http.client
 import json
 import os
+import pathlib
 import re
 import subprocess
 import time
+import zipfile
 
 PASSWORD = "a-long-password"
 
@@ -42,8 +45,24 @@ def wait_for_log(pattern, count=1):
     raise TimeoutError(pattern)
 
 
-def start_server():
+def starts(standings):
+    return {row["name"]: row["start"] for row in standings["players"]}
+
+
+@contextlib.contextmanager
+def running_server(saved_data=None):
+    """Runs the server until the block ends, and then kills it. `saved_data` names a zip in test/."""
+    if saved_data:
+        with zipfile.ZipFile(pathlib.Path(__file__).with_name(saved_data)) as archive:
+            archive.extractall()
+
     settings = {"ADMIN_EMAIL": "landlord@example.com", "ADMIN_PASSWORD": PASSWORD, "SMTP": "log"}
     with open("server.log", "w") as log:
         command = [os.environ["PROGRAM"]]
-        return subprocess.Popen(command, env=os.environ | settings, stdout=log, stderr=log)
+        server = subprocess.Popen(command, env=os.environ | settings, stdout=log, stderr=log)
+    try:
+        wait_for_log(r"ready \d+")
+        yield
+    finally:
+        server.kill()
+        server.wait()

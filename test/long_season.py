@@ -9,7 +9,7 @@ import os
 import random
 import time
 
-from built_server import PASSWORD, Account, Client, start_server, wait_for_log
+from built_server import PASSWORD, Account, Client, running_server, wait_for_log
 
 GAMES = int(os.environ.get("GAMES", 1000))
 NAMES = ["ann", "bo", "cy", "di", "ed", "flo"]
@@ -82,9 +82,7 @@ def check_standings(landlord, players, season, games):
     assert len(landlord.call("games/results", season=season)) == games
 
 
-server = start_server()
-try:
-    wait_for_log(r"ready \d+")
+with running_server():
     landlord = Player("landlord")
     players = invite_regulars(landlord)
     limits = LIMITS | {"finish": {"double_from": DOUBLE_FROM}}
@@ -93,10 +91,7 @@ try:
     for _ in range(GAMES):
         play_game(*dice.sample(players, 2), dice)
 
-    server.kill()
-    server.wait()
-    server = start_server()
-    wait_for_log(r"ready \d+")
+with running_server():
     check_standings(landlord, players, 1, GAMES)
 
     landlord.call("seasons/end", number=1)
@@ -109,6 +104,3 @@ try:
 
     check_standings(landlord, players, 2, GAMES // 10)
     assert landlord.call("standings/of_season", number=1) == winter
-finally:
-    server.kill()
-    server.wait()

@@ -1,27 +1,17 @@
 #!/usr/bin/env python3
-"""Starts the built server on data that today's rules wouldn't have saved, and expects it as it was.
+"""Starts the built server on data that was saved before starts were carried past an empty season.
 
-The build of commit 07865a1 wrote before_skipping.zip. Winter has ended with Ann on 151, Bo on 81,
-Cy on 131 and Di on 86. Spring had no games. Summer opened ticked on 111, and Bo has beaten Di. Ed
-is called "An n", and Cy's name is U+FFF9 alone. Mo, a landlord, has invited Max and Nia.
+That build also allowed names that are now refused, and didn't record who sent an invitation.
+
+The build of commit 07865a1 wrote the zip. Winter has ended with Ann on 151, Bo on 81, Cy on 131 and
+Di on 86. Spring had no games. Summer opened ticked on 111, and Bo has beaten Di. Ed is called
+"An n", and Cy's name is U+FFF9 alone. Mo, a landlord, has invited Max and Nia.
 """
-import pathlib
-import zipfile
-
-from built_server import Account, start_server, wait_for_log
-
-zipfile.ZipFile(pathlib.Path(__file__).with_name("before_skipping.zip")).extractall()
+from built_server import Account, running_server, starts
 
 CY, ED = "\ufff9", "An n"
 
-
-def starts(standings):
-    return {row["name"]: row["start"] for row in standings["players"]}
-
-
-server = start_server()
-try:
-    wait_for_log(r"ready \d+")
+with running_server("before_skipping_empty_seasons.zip"):
     lee, mo, cy, ed = (Account(name) for name in ["landlord", "mo", "cy", "ed"])
     winter = lee.call("standings/of_season", number=1)
     assert starts(winter) == {"Ann": 151, "Bo": 81, CY: 131, "Di": 86}
@@ -55,6 +45,3 @@ try:
     autumn = lee.call("standings/latest")
     assert autumn["carried_from"] == "June"
     assert starts(autumn) == dict.fromkeys(["Ann", "Cy", "Ed", "Landlord", "Max"], 111) | {"Bo": 141, "Di": 96}
-finally:
-    server.kill()
-    server.wait()

@@ -4,16 +4,9 @@
 The build of commit 8d8bc88 wrote before_doubles.zip. Cy has beaten Di with a turn of 101, and Ann
 is to throw against Bo with 1 left.
 """
-import pathlib
-import zipfile
+from built_server import Account, running_server
 
-from built_server import Account, start_server, wait_for_log
-
-zipfile.ZipFile(pathlib.Path(__file__).with_name("before_doubles.zip")).extractall()
-
-server = start_server()
-try:
-    wait_for_log(r"ready \d+")
+with running_server("before_doubles.zip"):
     lee, ann, bo = Account("landlord"), Account("ann"), Account("bo")
     terms = lee.call("seasons/plan")["terms"]
     assert terms["limits"]["finish"] == "any_dart"
@@ -40,6 +33,3 @@ try:
     rematch = ann.call("moves/challenge", opponent_id=bo.id, first="home")
     scores = ann.call("games/details", id=rematch)["summary"]["scores"].values()
     assert [(score["start"], score["needs_double"]) for score in scores] == [(131, True), (86, True)]
-finally:
-    server.kill()
-    server.wait()

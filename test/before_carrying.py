@@ -4,21 +4,9 @@
 The build of commit 6712b4e wrote before_carrying.zip. Winter has ended with Ann on 151, Bo on 81,
 Cy on 131 and Di on 86. Spring opened on 111, and Ann has challenged Ed.
 """
-import pathlib
-import zipfile
+from built_server import Account, running_server, starts
 
-from built_server import Account, start_server, wait_for_log
-
-zipfile.ZipFile(pathlib.Path(__file__).with_name("before_carrying.zip")).extractall()
-
-
-def starts(standings):
-    return {row["name"]: row["start"] for row in standings["players"]}
-
-
-server = start_server()
-try:
-    wait_for_log(r"ready \d+")
+with running_server("before_carrying.zip"):
     lee, ann, ed = Account("landlord"), Account("ann"), Account("ed")
     assert starts(lee.call("standings/of_season", number=1)) == {"Ann": 151, "Bo": 81, "Cy": 131, "Di": 86}
     level = dict.fromkeys(["Ann", "Bo", "Cy", "Di", "Ed", "Landlord"], 111)
@@ -39,6 +27,3 @@ try:
     lee.call("seasons/end", number=2)
     lee.call("seasons/open", terms=carrying | {"name": "Summer"})
     assert starts(lee.call("standings/latest")) == level | {"Ann": 141, "Ed": 96}
-finally:
-    server.kill()
-    server.wait()

@@ -210,6 +210,30 @@ test "if no season has had a game, no screen says that starts are carried" with 
   })
 }
 
+test "a season that had no starts to carry passes its own on to the next" with test_tabs {
+  play(() => {
+    (lee, ann, bo) = (open_season(), regular("Ann"), regular("Bo"))
+    lee.send(Server.seasons.end(1))
+    form = lee.open_tab("/landlord")
+    form.type("Season's name", "Spring")
+    form.click(box)
+    expect form.has_text(
+      css("form"),
+      "There are no starts to carry into this season, so everyone begins on the opening start.",
+    )
+    form.click("Open the season")
+    expect starts(lee) == "Ann 101, Bo 101, Landlord 101"
+
+    beat(ann, bo)
+    lee.send(Server.seasons.end(2))
+    lee.send(Server.seasons.open(summer()))
+    expect starts(lee) == "Ann 131, Bo 86, Landlord 111"
+    expect said_of_carrying(ann, 3) == List.filled(2, Text("Starts were carried over from Spring"))
+    springs = ann.open_tab("/seasons/2")
+    expect springs.is_visible("Spring") and not springs.screen().contains("carr")
+  })
+}
+
 // A season's box is ticked as it opens, or by an edit, or never.
 type Tick = at_opening | afterward | missed
 type Play = nothing | withdrawn_challenge | win(winner: Seat, loser: Seat)

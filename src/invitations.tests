@@ -1,15 +1,17 @@
-// What becomes of an invitation when its sender stops being a landlord.
+// What becomes of an invitation when its sender stops being a landlord, or its guest is barred.
 import tasks
 import test_tabs { css }
 import server/scenarios { becomes_true, kill, start, TestClient }
 import ./account
 import ./helpers {
   id_of, invite, joined, landlord_called, link_works, names_on_board, open_season, person_listed,
-  refusal, signed_in,
+  refusal, regular, signed_in, try_renaming,
 }
 import ./main { play }
+import ./moves
 import ./people
 import ./roles { Role }
+import ./seasons
 
 with scenarios
 
@@ -55,6 +57,49 @@ test "demoting a landlord withdraws the invitations that they sent last, after a
     lee.send(Server.people.set_role(id_of(mo), :regular))
     expect not link_works(max) and not link_works(first_nia) and link_works(nia)
     expect names_on_board(lee) == ["Landlord", "Mo", "Nia"]
+  })
+}
+
+test "a challenge to someone whose invitation goes stays open until it's withdrawn" with test_tabs {
+  play(() => {
+    (lee, mo, ann) = (open_season(), landlord_called("Mo"), regular("Ann"))
+    nia = invite(mo, "Nia", :regular)
+    game_id = ann.send(Server.moves.challenge(person_listed(lee, "Nia").id, :home))
+    lee.send(Server.people.set_disabled(id_of(mo), true))
+    tab = ann.open_tab("/games/{game_id}")
+    expect not link_works(nia) and tab.is_visible("Ann v Someone who left")
+    expect refusal(lee, Server.seasons.end(1))
+      == "A game is still open. Confirm it or call it off first."
+
+    tab.click("Withdraw the challenge")
+    tab.visit("/")
+    expect tab.is_visible("You start on 101.") and refusal(lee, Server.seasons.end(1)) == ""
+  })
+}
+
+test "an invitation is still its sender's once another landlord has changed its name and role" {
+  play(() => {
+    (lee, mo) = (signed_in("landlord"), landlord_called("Mo"))
+    max = invite(mo, "Max", :regular)
+    max_id = person_listed(lee, "Max").id
+    expect try_renaming(lee, max_id, "Max", "Maxine") == ""
+    lee.send(Server.people.set_role(max_id, :landlord))
+    expect listed(lee) == ["Landlord", "Maxine", "Mo"]
+    lee.send(Server.people.set_role(id_of(mo), :newcomer))
+    expect listed(lee) == ["Landlord", "Mo"] and not link_works(max)
+  })
+}
+
+test "barring someone who's invited ends their link for good, and they can be invited again" {
+  play(() => {
+    lee = signed_in("landlord")
+    flo = invite(lee, "Flo", :regular)
+    for is_barred in [true, false] {
+      lee.send(Server.people.set_disabled(person_listed(lee, "Flo").id, is_barred))
+    }
+
+    expect not link_works(flo) and person_listed(lee, "Flo").is_invited
+    expect link_works(invite(lee, "Flo", :regular))
   })
 }
 

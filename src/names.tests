@@ -36,8 +36,11 @@ test "nobody takes or is given a name that reads as another, or as nothing" with
       ("Ann\u{fff9}", taken),
       ("An n", taken),
       ("Ann!", taken),
+      ("Ann²", taken),
+      ("Ann 🎯", taken),
       ("\u{fff9}", hidden),
       ("!!!", no_letter),
+      ("①", no_letter),
     )
     expect take_name(ed, name) == reason
     giving = Server.people.rename(id_of(ed), Edit.of("Ed", name))
@@ -50,6 +53,13 @@ test "a digit makes a different name, and anyone may respace their own" with sce
   play(() => {
     (ann, ed) = (regular("Ann"), regular("Ed"))
     expect take_name(ed, "Ann 2") == "" and take_name(ann, "An n") == ""
+  })
+}
+
+test "a name can be all digits, or have a look-alike letter from another alphabet" with scenarios {
+  play(() => {
+    (_, ed) = (regular("Ann"), regular("Ed"))
+    expect take_name(ed, each("180", "\u{410}nn")) == ""
   })
 }
 

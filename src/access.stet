@@ -1,5 +1,5 @@
 // Who may see and do what. State's tables are private, so queries and mutations get their rows from
-// these functions, and don't test the caller themselves.
+// these functions, and don't test the caller themselves. Those in starts.stet take a Viewer too.
 part of state
 
 // A caller who has been let in. Only this module can make one, so a query can't skip the check.
@@ -182,101 +182,4 @@ pub fn State.has_open_games(self, _viewer: Viewer, season: Int) -> Bool {
   claim result == @has_unsettled_game(season)
 
   @games.count_by(it => it.open_in_season, season) > 0
-}
-
-// ## Starts
-
-pub fn State.start(self, viewer: Viewer, season: Int, player_id: Str) -> Start {
-  first = @first_start(viewer, season, player_id)
-  @starts.get((season, player_id))?.start else first
-}
-
-// The start that a player begins a season on.
-pub fn State.first_start(self, viewer: Viewer, season: Int, player_id: Str) -> Start {
-  saved = @season(viewer, season)
-  if not saved.limits.carries_starts { return saved.limits.opening }
-  @starts.get((saved.source(season), player_id))?.start else saved.limits.opening
-}
-
-// The season that this one carries starts from, or would if its box were ticked now. If no earlier
-// season has a confirmed game, it's one with no starts to give.
-pub fn State.source_for(self, _viewer: Viewer, season: Int) -> Int {
-  claim if @saved_season(season)?.limits.carries_starts == true {
-    @saved_source(season) == result
-  } else {
-    result < season
-      and (season <= 1 or result == 1 or (result > 1 and @was_played(result)))
-      and every between: Int { not (result < between < season and @was_played(between)) }
-  }
-
-  if @seasons.get(season) is some(saved) and saved.limits.carries_starts {
-    return saved.source(season)
-  }
-
-  var source = season - 1
-  while source > 1 and not @has_starts(source) {
-    invariant every between: Int { not (source < between < season and @was_played(between)) }
-
-    source -= 1
-  }
-
-  source
-}
-
-// That season's name, or none if it has no starts to give.
-pub fn State.source_name(self, viewer: Viewer, season: Int) -> Text? {
-  source = @source_for(viewer, season)
-  if @has_starts(source) { @seasons.get(source)?.name } else { none }
-}
-
-fn State.has_starts(self, season: Int) -> Bool {
-  claim result == @was_played(season)
-
-  @starts.count_under(season) > 0
-}
-
-// The start of everyone who has played a confirmed game, by their id.
-pub fn State.moved_starts(self, _viewer: Viewer, season: Int) -> Map<Text, Start> {
-  claim every id: Text { result.get(id) == @saved_start(season, id) }
-
-  Map.of(@starts.all().under(season).to_list(), ((key, moved)) => (key.1, moved.start))
-}
-
-// What the players' starts would become if this open game were confirmed now.
-pub fn State.next_starts(self, viewer: Viewer, game: Game, winner: Side) -> Pair<Start> {
-  limits = @season(viewer, game.season).limits
-  Pair {
-    home: limits.next_start(@start(viewer, game.season, game.players.home), winner is :home),
-    away: limits.next_start(@start(viewer, game.season, game.players.away), winner is :away),
-  }
-}
-
-pub fn State.starts_would_fit(self, _viewer: Viewer, season: Int, limits: Limits) -> Bool {
-  claim result == every id: Text {
-    if @saved_start(season, id) is some(start) { limits.shortest <= start <= limits.longest }
-  }
-
-  prove every key: (Int, Text) { @starts.row(key)?.start == @saved_start(key.0, key.1) }
-  @starts.all().under(season).values().all(moved => limits.allow(moved.start))
-}
-
-// A carried start stops counting once a game has moved it.
-pub fn State.carried_starts_would_fit(
-  self,
-  _viewer: Viewer,
-  season: Int,
-  source: Int,
-  limits: Limits,
-) -> Bool {
-  claim result == every id: Text {
-    if @saved_start(season, id) is none and @saved_start(source, id) is some(start) {
-      limits.shortest <= start <= limits.longest
-    }
-  }
-
-  prove every key: (Int, Text) { @starts.row(key)?.start == @saved_start(key.0, key.1) }
-  @starts.all()
-    .under(source)
-    .to_list()
-    .all(((key, carried)) => limits.allow(carried.start) or @starts.has((season, key.1)))
 }

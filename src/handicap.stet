@@ -1,4 +1,5 @@
-// How a result moves a start, which starts need a double, and who ends up as champion.
+// How a result moves a start, which starts need a double, and who ends up as champion. These go by
+// plain values, and starts.stet applies them to the saved rows.
 import ./scoring { Start }
 
 pub type Step = Int where 1 <= it <= 999, "Choose a step from 1 to 999."

@@ -62,7 +62,7 @@ pub fn refusal(game: Game, asker: Asker, action: Action) -> Str? {
   if game.stage is :confirmed(_) { return "This game has already been confirmed." }
   if game.stage is :called_off(_) { return "This game has been called off." }
   if asker.side is none and not asker.is_landlord { return "You aren't playing in this game." }
-  if game.stage is :challenged { return challenge_refusal(action, asker.side) }
+  if game.stage is :challenged { return refusal_until_accepted(action, asker.side) }
   match action {
     :accept => "This game has already begun."
     :throw => throw_refusal(game, asker)
@@ -73,7 +73,7 @@ pub fn refusal(game: Game, asker: Asker, action: Action) -> Str? {
   }
 }
 
-table challenge_refusal(action: Action, side: Side?) -> Str? {
+table refusal_until_accepted(action: Action, side: Side?) -> Str? {
   :accept   | some(:away) => none
   :accept   | _           => "Only the person who was challenged can accept."
   :call_off | _           => none

@@ -105,20 +105,7 @@ export mutation change(user: User, edit db: State, number: Int, typed: Edit<Term
   viewer = as_landlord(user)
   season = unfinished_season(db, viewer, number)
   terms = typed.over(Terms(season))
-  if terms.limits.opening != season.limits.opening and db.has_games(viewer, number) {
-    fail calls.invalid("The opening start can't change once the season's first challenge is made.")
-  }
-
-  if terms.limits.carries_starts != season.limits.carries_starts and db.has_games(viewer, number) {
-    fail calls.invalid(
-      "Whether starts are carried over can't change once the season's first challenge is made."
-    )
-  }
-
-  if not db.starts_would_fit(viewer, number, terms.limits) {
-    fail calls.invalid("Someone's start is already outside those limits. Only a game can move it.")
-  }
-
+  db.check_no_start_moves(viewer, number, terms.limits)
   carries_from = checked_source(db, viewer, number, terms.limits)
   db.put_season(number, Season { ..season, name: terms.name, limits: terms.limits, carries_from })
   terms

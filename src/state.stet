@@ -1,5 +1,5 @@
 // What the server saves. access.stet says who may see it, and rules.stet how it may change.
-part access, rules, game_rules, start_rules, saved_rows
+part access, starts, rules, game_rules, start_rules, saved_rows
 
 import calls { Seen }
 import error
@@ -157,13 +157,3 @@ pub fn State.put_season(edit self, number: Int, take season: Season) {
 
 pub fn State.add_game(edit self, id: Str, take game: Game) { @games.insert(id, game) }
 pub fn State.put_game(edit self, id: Str, take game: Game) { @games.put(id, game) }
-
-// This is the only code that writes a start.
-pub fn State.confirm_game(edit self, viewer: Viewer, id: Str, winner: Side, edit tx: Tx) {
-  var game = @game(viewer, id)
-  next_starts = @next_starts(viewer, game, winner)
-  @starts.put((game.season, game.players.home), MovedStart { start: next_starts.home, game_id: id })
-  @starts.put((game.season, game.players.away), MovedStart { start: next_starts.away, game_id: id })
-  game.move_to(:confirmed(Confirmation { by: viewer.id, at: tx.now, next_starts, id: tx.new_id() }))
-  @games.put(id, game)
-}

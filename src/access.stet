@@ -1,5 +1,6 @@
 // Who may see and do what. State's tables are private, so queries and mutations get their rows from
-// these functions, and don't test the caller themselves. Those in starts.stet take a Viewer too.
+// these functions, and don't test the caller themselves. Starts come from starts.stet and
+// carrying.stet, which ask for a Viewer too.
 part of state
 
 // A caller who has been let in. Only this module can make one, so a query can't skip the check.

@@ -22,7 +22,8 @@ pub fn Finish.needs_double(self, start: Start) -> Bool {
   }
 }
 
-// What the landlord sets for a season.
+// All that the landlord sets for a season but its name. So besides the limits and the steps, this
+// holds the finish and the tick that carries starts over, and `==` compares those too.
 pub data Limits {
   shortest: Start,
   opening: Start,

@@ -30,16 +30,20 @@ pub spec fn State.is_latest_played(self, earlier: Int, season: Int) -> Bool {
 // The season that this one takes its starts from, if its box is ticked.
 pub spec fn State.saved_source(self, season: Int) -> Int? {
   if (try @saved_season(season)).carries_from is some(source) { return source }
+
+  // No real season has this number, but a claim covers every Int. The number before the least can't
+  // be a row's key, and saying so here spares the prover a long search.
   if season == Int.min_value() { none } else { season - 1 }
 }
 
-pub spec fn State.start_before(self, season: Int, player_id: Text) -> Start? {
+// What someone ended that source on, if they played in it.
+pub spec fn State.start_in_source(self, season: Int, player_id: Text) -> Start? {
   @saved_start(try @saved_source(season), player_id)
 }
 
 // What someone begins a season on, if it has these limits.
 pub spec fn State.begins_on(self, season: Int, limits: Limits, player_id: Text) -> Start {
-  if limits.carries_starts and @start_before(season, player_id) is some(ended_on) {
+  if limits.carries_starts and @start_in_source(season, player_id) is some(ended_on) {
     ended_on
   } else {
     limits.opening

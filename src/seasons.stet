@@ -27,7 +27,7 @@ export query plan(user: User, db: State) -> Plan {
       terms,
       has_games: db.has_games(viewer, number),
       is_first: number == 1,
-      source_name: db.source_name(viewer, number),
+      source_name: db.source_name_if_ticked(viewer, number),
     }
   }
 
@@ -36,7 +36,7 @@ export query plan(user: User, db: State) -> Plan {
   Plan {
     terms: Terms { name: "Season {count + 1}", limits },
     is_first: count == 0,
-    source_name: db.source_name(viewer, count + 1),
+    source_name: db.source_name_if_ticked(viewer, count + 1),
   }
 }
 
@@ -60,7 +60,7 @@ export mutation open(user: User, now: Now, edit db: State, terms: Terms) {
     fail calls.invalid("A season is already running. End that one first.")
   }
 
-  carries_from = checked_source(db, viewer, db.season_count(viewer) + 1, terms.limits)
+  carries_from = db.choose_source(viewer, db.season_count(viewer) + 1, terms.limits)
   season = Season { name: terms.name, limits: terms.limits, opened: now, carries_from }
   db.add_season(season)
 }
@@ -106,7 +106,7 @@ export mutation change(user: User, edit db: State, number: Int, typed: Edit<Term
   season = unfinished_season(db, viewer, number)
   terms = typed.over(Terms(season))
   db.check_no_start_moves(viewer, number, terms.limits)
-  carries_from = checked_source(db, viewer, number, terms.limits)
+  carries_from = db.choose_source(viewer, number, terms.limits)
   db.put_season(number, Season { ..season, name: terms.name, limits: terms.limits, carries_from })
   terms
 }
@@ -134,23 +134,6 @@ fn unfinished_season(db: State, viewer: Viewer, number: Int) -> Season {
   season = db.season(viewer, number)
   if season.ended is not none { fail calls.invalid("{season.name} has already ended.") }
   season
-}
-
-// Returns the season that these limits would carry starts from, or none if they don't carry them.
-fn checked_source(db: State, viewer: Viewer, number: Int, limits: Limits) -> Int? {
-  if not limits.carries_starts { return none }
-  if number <= 1 {
-    fail calls.invalid("The first season has no starts to carry over.")
-  }
-
-  source = db.source_for(viewer, number)
-  if not db.carried_starts_would_fit(viewer, number, source, limits) {
-    fail calls.invalid(
-      "Someone's carried start would be outside those limits. Widen them to fit it."
-    )
-  }
-
-  source
 }
 
 spec fn has_terms(season: Season, terms: Terms) -> Bool {

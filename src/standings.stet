@@ -81,11 +81,10 @@ fn work_out(db: State, viewer: Viewer, number: Int) -> Standings {
   games = db.confirmed_games(viewer, number)
   var players = starts_and_places(db, viewer, number)
   count_games(edit players, games)
-  limits = db.season(viewer, number).limits
   Standings {
     season: heading(db, viewer, number),
-    limits,
-    carried_from: if limits.carries_starts { db.source_name(viewer, number) } else { none },
+    limits: db.season(viewer, number).limits,
+    carried_from: db.source_name(viewer, number),
     game_count: games.size,
     players: ranked(players),
   }

@@ -1,12 +1,16 @@
 // What the rules about starts in rules.stet mean.
 part of state
 
+// Where a ticked season's starts come from. This reads the row for itself, so that a slip in
+// carrying.stet can't pass here.
+fn recorded_source(season: Season, number: Int) -> Int { season.carries_from else number - 1 }
+
 fn State.start_for(self, game: Game, side: Side) -> Start? {
   player_id = game.players.get(side)
   if @starts.get((game.season, player_id)) is some(moved) { return moved.start }
   season = try @seasons.get(game.season)
   if season.limits.carries_starts
-      and @starts.get((season.source(game.season), player_id)) is some(carried) {
+      and @starts.get((recorded_source(season, game.season), player_id)) is some(carried) {
     return carried.start
   }
 
@@ -45,11 +49,12 @@ fn sources_are_latest_played(before: State, after: State) -> Bool {
   after.seasons.all_changes(before.seasons, (number, was, now) => {
     season = now else return true
     if not season.limits.carries_starts { return true }
-    source = season.source(number)
+    source = recorded_source(season, number)
     if was is some(earlier) and earlier.limits.carries_starts {
-      return source == earlier.source(number)
+      return source == recorded_source(earlier, number)
     }
 
+    // If no earlier season has starts, the first stands in for the source, and gives none.
     1 <= source < number
       and (source == 1 or after.has_starts(source))
       and not after.has_starts_between(source, number)
@@ -113,7 +118,7 @@ fn carried_starts_fit(before: State, after: State) -> Bool {
   after.seasons.all_changes(before.seasons, (number, was, now) => {
     season = now else return true
     if not season.limits.carries_starts or was?.limits == season.limits { return true }
-    not after.carries_a_start_outside(number, season.source(number), season.limits)
+    not after.carries_a_start_outside(number, recorded_source(season, number), season.limits)
   })
 }
 

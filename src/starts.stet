@@ -1,5 +1,5 @@
 // Works out everyone's start from the saved rows, and refuses limits that don't suit those starts.
-// handicap.stet has the sums, which need no rows.
+// handicap.stet has the sums, and carrying.stet says where carried starts come from.
 part of state
 
 pub fn State.start(self, viewer: Viewer, season: Int, player_id: Str) -> Start {
@@ -10,45 +10,8 @@ pub fn State.start(self, viewer: Viewer, season: Int, player_id: Str) -> Start {
 // The start that a player begins a season on.
 pub fn State.first_start(self, viewer: Viewer, season: Int, player_id: Str) -> Start {
   saved = @season(viewer, season)
-  if not saved.limits.carries_starts { return saved.limits.opening }
-  @starts.get((saved.source(season), player_id))?.start else saved.limits.opening
-}
-
-// The season that this one carries starts from, or would if its box were ticked now. If no earlier
-// season has a confirmed game, it's one with no starts to give.
-pub fn State.source_for(self, _viewer: Viewer, season: Int) -> Int {
-  claim if @saved_season(season)?.limits.carries_starts == true {
-    @saved_source(season) == result
-  } else {
-    result < season
-      and (season <= 1 or result == 1 or (result > 1 and @was_played(result)))
-      and every between: Int { not (result < between < season and @was_played(between)) }
-  }
-
-  if @seasons.get(season) is some(saved) and saved.limits.carries_starts {
-    return saved.source(season)
-  }
-
-  var source = season - 1
-  while source > 1 and not @has_starts(source) {
-    invariant every between: Int { not (source < between < season and @was_played(between)) }
-
-    source -= 1
-  }
-
-  source
-}
-
-// That season's name, or none if it has no starts to give.
-pub fn State.source_name(self, viewer: Viewer, season: Int) -> Text? {
-  source = @source_for(viewer, season)
-  if @has_starts(source) { @seasons.get(source)?.name } else { none }
-}
-
-fn State.has_starts(self, season: Int) -> Bool {
-  claim result == @was_played(season)
-
-  @starts.count_under(season) > 0
+  source = saved.source(season) else return saved.limits.opening
+  @starts.get((source, player_id))?.start else saved.limits.opening
 }
 
 // The start of everyone who has played a confirmed game, by their id.
@@ -102,25 +65,4 @@ fn State.moved_starts_would_fit(self, season: Int, limits: Limits) -> Bool {
 
   prove every key: (Int, Text) { @starts.row(key)?.start == @saved_start(key.0, key.1) }
   @starts.all().under(season).values().all(moved => limits.allow(moved.start))
-}
-
-// A carried start stops counting once a game has moved it.
-pub fn State.carried_starts_would_fit(
-  self,
-  _viewer: Viewer,
-  season: Int,
-  source: Int,
-  limits: Limits,
-) -> Bool {
-  claim result == every id: Text {
-    if @saved_start(season, id) is none and @saved_start(source, id) is some(start) {
-      limits.shortest <= start <= limits.longest
-    }
-  }
-
-  prove every key: (Int, Text) { @starts.row(key)?.start == @saved_start(key.0, key.1) }
-  @starts.all()
-    .under(source)
-    .to_list()
-    .all(((key, carried)) => limits.allow(carried.start) or @starts.has((season, key.1)))
 }

@@ -1,5 +1,5 @@
 // What the server saves. access.stet says who may see it, and rules.stet how it may change.
-part access, starts, rules, game_rules, start_rules, saved_rows
+part access, starts, carrying, rules, game_rules, start_rules, saved_rows
 
 import calls { Seen }
 import error
@@ -45,12 +45,8 @@ pub data Season {
   limits: Limits,
   opened: Moment,
   ended: Moment? = none,
-  carries_from: Int? = none,
+  carries_from: Int? = none,  // carrying.stet chooses this and reads it.
 }
-
-// The season whose starts this one takes, if its limits carry them over. Those that were saved
-// without `carries_from` took them from the one just before, even if nobody had played in it.
-fn Season.source(self, number: Int) -> Int { @carries_from else number - 1 }
 
 data GameIndexes {
   season: store.Index<Int>,

@@ -483,6 +483,15 @@ test "the first season's starts are passed over once a later one has some" {
     == (source == 2)
 }
 
+test "if no season has a confirmed game, the first stands in as the source" {
+  var before = pub_in_season()
+  before.end_winter()
+  before.put_season(2, Season { ..winter(), ended: Moment.epoch() })
+  carries_from: Int? = each(none, some(0), some(1), some(2), some(3))
+  expect before.allows("lou", db => db.put_season(3, Season { ..spring(), carries_from }))
+    == (carries_from == 1)
+}
+
 test "a carried start is within its season's limits" {
   (shortest, longest) = (Start(each(281, 282)), Start(each(320, 321)))
   season = spring(Limits { ..handicap.usual_limits, shortest, longest })

@@ -76,17 +76,6 @@ fn ended_seasons_keep_starts(before: State, after: State) -> Bool {
   after.starts.all_changes(before.starts, (key, _, _) => before.seasons.get(key.0)?.ended is none)
 }
 
-// What the proof of that rests on, since only an open game moves a start.
-spec fn State.has_no_game_left_open(self) -> Bool {
-  every id: Text {
-    if @games.row(id) is some(game) and is_unsettled(game) {
-      @seasons.row(game.season)?.ended is none
-    }
-  }
-}
-
-pub proof fn a_new_pub_has_no_game_left_open() { claim State {}.has_no_game_left_open() }
-
 fn moves_both_starts(before: State, after: State, game: Game) -> Bool {
   moves_start(before, after, game, :home) and moves_start(before, after, game, :away)
 }

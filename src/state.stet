@@ -1,5 +1,6 @@
 // What the server saves. access.stet says who may see it, and rules.stet how it may change.
-part access, starts, carrying, rules, game_rules, start_rules, saved_rows
+part access, starts, carrying, saved_rows
+part rules, people_rules, season_rules, game_rules, start_rules
 
 import calls { Seen }
 import error

@@ -31,6 +31,8 @@ fn State.allows_as(self, role: Role, user_id: Str, make_edit: fn(edit State)) ->
   tx.broken_rule is none
 }
 
+// ## People
+
 test "only the landlord lets people in, or changes someone else's name" {
   before = pub_with_regulars()
   expect before.allows("di", db => db.set_name("di", "Di"))
@@ -159,36 +161,6 @@ test "a game keeps its players and starts, and once it's over it never changes" 
   expect not over.allows("lou", db => db.edit_game(game => { game.revision += 1 }))
 }
 
-test "players enter their own turns, in order" {
-  expect pub_after([60]).allows("bo", db => db.edit_game(game => game.throw(45)))
-  expect not pub_after([60]).allows(each("ann", "lou"), db => db.edit_game(game => game.throw(45)))
-  expect not pub_after([], :challenged).allows("ann", db => db.edit_game(game => game.throw(45)))
-}
-
-fn State.allows_turn(self, user_id: Str, turn: Turn) -> Bool {
-  @allows(user_id, db => db.edit_game(game => {
-    game.leg.turns.push(turn)
-    game.revision += 1
-  }))
-}
-
-test "nobody throws twice running, or after a win" {
-  expect not pub_after([60]).allows_turn("ann", Turn { side: :home, total: 45, is_bust: false })
-  bos_turn = Turn { side: :away, total: 45, is_bust: false }
-  expect pub_after([180, 0, 120]).allows_turn("bo", bos_turn)
-  expect not pub_after([180, 0, 121]).allows_turn("bo", bos_turn)
-}
-
-test "with no double needed, a turn is bust only if it would go below zero" {
-  total: Total = each(120, 121, 122)
-  expect pub_after([180, 0]).allows_turn("ann", Turn { side: :home, total, is_bust: true })
-    == (total == 122)
-}
-
-test "a turn always makes a new revision, so that a copy of it is out of date" {
-  expect not pub_after([60]).allows("bo", db => db.edit_game(game => game.leg.throw(45)))
-}
-
 test "a game never goes back to an earlier revision, so a call that's out of date stays so" {
   var before = pub_after([60])
   before.edit_game(game => game.throw(45))
@@ -200,29 +172,6 @@ test "a game never goes back to an earlier revision, so a call that's out of dat
     game.leg.take_back()
     game.revision -= 1
   }))
-}
-
-test "only the latest turn is taken back, by its thrower or the landlord" {
-  before = pub_after([60, 45])
-  expect before.allows(each("bo", "lou"), db => db.edit_game(game => game.take_back()))
-  expect not before.allows(each("ann", "cy"), db => db.edit_game(game => game.take_back()))
-  rewritten =
-    each(leg_after(301, 301, []), leg_after(301, 301, [100, 45]), leg_after(301, 301, [45]))
-  expect not before.allows(each("ann", "lou"), db => db.edit_game(game => {
-    game.leg = rewritten
-    game.revision += 1
-  }))
-}
-
-test "once a turn has been followed by another, it's final" {
-  var before = pub_after([60, 45])
-  before.edit_game(game => game.take_back())
-  expect before.allows("bo", db => db.edit_game(game => game.throw(54)))
-  expect before.allows("lou", db => db.edit_game(game => game.move_to(:called_off("lou"))))
-  expect not before.allows(each("ann", "lou"), db => db.edit_game(game => game.take_back()))
-
-  // Forgetting the take-back would make Ann's 60 look like the latest turn.
-  expect not before.allows("lou", db => db.edit_game(game => { game.taken_back = none }))
 }
 
 test "only the person challenged accepts" {
@@ -259,14 +208,6 @@ test "it takes both players or the landlord to call off a game that's been accep
   before.edit_game(game => { game.wants_to_stop = :away })
   expect before.allows(who, db => db.edit_game(game => game.move_to(:called_off(who))))
     == (who is "ann" | "lou")
-}
-
-test "nobody takes back their opponent's turn" {
-  (role, who) = (each(Role.regular, Role.landlord), each("ann", "bo"))
-  expect pub_after([60]).allows_as(role, who, db => db.edit_game(game => game.take_back()))
-    == (who == "ann")
-  expect pub_after([60, 45]).allows_as(role, who, db => db.edit_game(game => game.take_back()))
-    == (who == "bo")
 }
 
 fn State.allows_call_off(self, role: Role, who: Str) -> Bool {
@@ -316,6 +257,69 @@ test "no game is open in a season that has ended" {
   before.end_winter()
   expect not before.allows("bo", db => db.edit_game(game => game.throw(45)))
   expect before.allows("lou", db => db.edit_game(game => game.move_to(:called_off("lou"))))
+}
+
+// ## Turns
+
+test "players enter their own turns, in order" {
+  expect pub_after([60]).allows("bo", db => db.edit_game(game => game.throw(45)))
+  expect not pub_after([60]).allows(each("ann", "lou"), db => db.edit_game(game => game.throw(45)))
+  expect not pub_after([], :challenged).allows("ann", db => db.edit_game(game => game.throw(45)))
+}
+
+fn State.allows_turn(self, user_id: Str, turn: Turn) -> Bool {
+  @allows(user_id, db => db.edit_game(game => {
+    game.leg.turns.push(turn)
+    game.revision += 1
+  }))
+}
+
+test "nobody throws twice running, or after a win" {
+  expect not pub_after([60]).allows_turn("ann", Turn { side: :home, total: 45, is_bust: false })
+  bos_turn = Turn { side: :away, total: 45, is_bust: false }
+  expect pub_after([180, 0, 120]).allows_turn("bo", bos_turn)
+  expect not pub_after([180, 0, 121]).allows_turn("bo", bos_turn)
+}
+
+test "with no double needed, a turn is bust only if it would go below zero" {
+  total: Total = each(120, 121, 122)
+  expect pub_after([180, 0]).allows_turn("ann", Turn { side: :home, total, is_bust: true })
+    == (total == 122)
+}
+
+test "a turn always makes a new revision, so that a copy of it is out of date" {
+  expect not pub_after([60]).allows("bo", db => db.edit_game(game => game.leg.throw(45)))
+}
+
+test "only the latest turn is taken back, by its thrower or the landlord" {
+  before = pub_after([60, 45])
+  expect before.allows(each("bo", "lou"), db => db.edit_game(game => game.take_back()))
+  expect not before.allows(each("ann", "cy"), db => db.edit_game(game => game.take_back()))
+  rewritten =
+    each(leg_after(301, 301, []), leg_after(301, 301, [100, 45]), leg_after(301, 301, [45]))
+  expect not before.allows(each("ann", "lou"), db => db.edit_game(game => {
+    game.leg = rewritten
+    game.revision += 1
+  }))
+}
+
+test "once a turn has been followed by another, it's final" {
+  var before = pub_after([60, 45])
+  before.edit_game(game => game.take_back())
+  expect before.allows("bo", db => db.edit_game(game => game.throw(54)))
+  expect before.allows("lou", db => db.edit_game(game => game.move_to(:called_off("lou"))))
+  expect not before.allows(each("ann", "lou"), db => db.edit_game(game => game.take_back()))
+
+  // Forgetting the take-back would make Ann's 60 look like the latest turn.
+  expect not before.allows("lou", db => db.edit_game(game => { game.taken_back = none }))
+}
+
+test "nobody takes back their opponent's turn" {
+  (role, who) = (each(Role.regular, Role.landlord), each("ann", "bo"))
+  expect pub_after([60]).allows_as(role, who, db => db.edit_game(game => game.take_back()))
+    == (who == "ann")
+  expect pub_after([60, 45]).allows_as(role, who, db => db.edit_game(game => game.take_back()))
+    == (who == "bo")
 }
 
 // ## Finishing

@@ -5,6 +5,8 @@ import unicode
 // Names have the same key if they have the same visible letters, accents and digits, in capitals or
 // not. Vowel signs count as accents.
 pub fn key_of(name: Str) -> Text {
+  // Invisible characters have to go before capitals are folded. Folding turns the Greek mark U+0345
+  // into the letter ι, and one of them between that mark and an accent would move the accent to it.
   var visible = ""
   for char in name.chars {
     if not unicode.is_default_ignorable(char) { visible.push_char(char) }
@@ -13,6 +15,8 @@ pub fn key_of(name: Str) -> Text {
   // An accent belongs to the last thing that was drawn before it, which may not be a letter.
   var key = "", base = Char(' ')
   for char in unicode.nfd(unicode.name_key(visible)).chars {
+    // This drops the gaps, such as spaces. If they went above, that accent would move the other
+    // way, and some names that have always counted as the same would stop doing so.
     if not is_drawn(char) { continue }
     if unicode.mark_category(char) is none {
       base = if char == 'ı' { 'i' } else { char }

@@ -219,6 +219,11 @@ test "an accent that's on no letter doesn't make a different name" {
   expect key_of(each("Ann 2\u{301}", "Ann 2\u{fe0f}\u{20e3}")) == key_of("Ann 2")
 }
 
+test "invisible characters are dropped before capitals are folded, and gaps afterward" {
+  expect key_of("α\u{345}\u{200b}\u{301}") == key_of("α\u{345}\u{301}")
+  expect key_of("α\u{345} \u{301}") == key_of("αι \u{301}")
+}
+
 // What told names apart before only letters and digits did.
 fn earlier_key(name: Str) -> Text {
   var visible = ""

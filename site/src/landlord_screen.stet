@@ -4,7 +4,7 @@ import router
 import widgets/dialog
 import widgets/toasts
 import ../../src/handicap { Finish }
-import ../../src/seasons { Terms }
+import ../../src/seasons { Plan, Terms }
 import ./layout { Field, Shell }
 
 view LandlordScreen() at "/landlord" in Shell {
@@ -14,30 +14,20 @@ view LandlordScreen() at "/landlord" in Shell {
   <main class="flow narrow">
     if @plan.running is some(number) {
       <h1>"Run the season"</h1>
-      <TermsEditor
-        number={number}
-        terms={@plan.terms}
-        has_games={@plan.has_games}
-        is_first={@plan.is_first}
-        source_name={@plan.source_name}
-      />
+      <TermsEditor number={number} plan={@plan}/>
       <EndSeason number={number} name={@plan.terms.name}/>
     } else {
       <h1>"Open a season"</h1>
-      <NewSeasonForm
-        suggested={@plan.terms}
-        is_first={@plan.is_first}
-        source_name={@plan.source_name}
-      />
+      <NewSeasonForm plan={@plan}/>
     }
   </main>
 }
 
-view NewSeasonForm(suggested: Terms, is_first: Bool, source_name: Text?) {
-  var draft = Draft<Terms>.blank().preset((edit terms) => terms.set(suggested))
+view NewSeasonForm(plan: Plan) {
+  var draft = Draft<Terms>.blank().preset((edit terms) => terms.set(plan.terms))
 
   <form class="card" edits={edit @draft} key={1} on.submit={open_season(form)}>
-    <TermsFields terms={edit @draft} is_first={is_first} source_name={source_name}/>
+    <TermsFields terms={edit @draft} plan={plan}/>
     <button class="primary">"Open the season"</button>
   </form>
 }
@@ -50,8 +40,8 @@ action open_season(terms: Terms) {
   router.push("/")
 }
 
-view TermsEditor(number: Int, terms: Terms, has_games: Bool, is_first: Bool, source_name: Text?) {
-  var draft = Draft.of(terms)
+view TermsEditor(number: Int, plan: Plan) {
+  var draft = Draft.of(plan.terms)
 
   <form
     class="card"
@@ -65,34 +55,26 @@ view TermsEditor(number: Int, terms: Terms, has_games: Bool, is_first: Bool, sou
       )
     }
   >
-    // A field that's been typed in stays open, so that the landlord can put it back.
-    <TermsFields
-      terms={edit @draft}
-      is_first={is_first}
-      source_name={source_name}
-      is_opening_fixed={has_games and @draft.limits.opening.value() == terms.limits.opening}
-      is_carrying_fixed={
-        has_games and @draft.limits.carries_starts.value() == terms.limits.carries_starts
-      }
-    />
+    <TermsFields terms={edit @draft} plan={plan}/>
     <button class="primary">"Save"</button>
   </form>
 }
 
-view TermsFields(
-  edit terms: Draft<Terms>,
-  is_first: Bool,
-  source_name: Text?,
-  is_opening_fixed: Bool = false,
-  is_carrying_fixed: Bool = false,
-) {
+view TermsFields(edit terms: Draft<Terms>, plan: Plan) {
+  // The first challenge fixes these two. One that's been typed in stays open, so that the landlord
+  // can put it back.
+  live is_opening_fixed =
+    plan.has_games and @terms.limits.opening.value() == plan.terms.limits.opening
+  live is_carrying_fixed =
+    plan.has_games and @terms.limits.carries_starts.value() == plan.terms.limits.carries_starts
+
   <Field label="Season's name" value={edit @terms.name} required/>
   <div class="side-by-side">
     <NumberField label="Shortest start" value={edit @terms.limits.shortest}/>
     <NumberField
       label="Opening start"
       value={edit @terms.limits.opening}
-      disabled={is_opening_fixed}
+      disabled={@is_opening_fixed}
     />
     <NumberField label="Longest start" value={edit @terms.limits.longest}/>
   </div>
@@ -100,19 +82,19 @@ view TermsFields(
     <NumberField label="A win adds" value={edit @terms.limits.win_step}/>
     <NumberField label="A loss takes off" value={edit @terms.limits.loss_step}/>
   </div>
-  if not is_first {
+  if not plan.is_first {
     <label>
       <input
         type="checkbox"
         checked={edit @terms.limits.carries_starts}
-        disabled={is_carrying_fixed}
+        disabled={@is_carrying_fixed}
       />
       "Carry starts over"
     </label>
   }
   <p class="muted">
     if @terms.limits.carries_starts.value() == true {
-      if source_name is some(source) {
+      if plan.source_name is some(source) {
         "Whoever played in {source} begins on the start that they ended it on, and the rest on the opening start. "
       } else {
         "There are no starts to carry into this season, so everyone begins on the opening start. "

@@ -46,6 +46,7 @@
 
 ### Games
 - The challenger says who throws first. In a rematch, which is offered only while that challenge would be allowed, the loser does.
+- A move is refused if the game has moved on since the caller's screen showed it.
 - Either player or a landlord can call off a challenge that hasn't been accepted.
 - Nobody can ask to stop while a request stands, and a landlord asks only in a game that they've lost.
 - A turn's total has to be one that three darts can score, so 179 is refused.
@@ -61,6 +62,7 @@
 ### Seasons
 - A start can be from 1 to 9,999, and a step from 1 to 999.
 - The first season suggests finishing on any dart, and neither offers nor accepts carrying starts over. A later one suggests the last season's limits, finish and choice to carry.
+- An edit to a season is refused if it clashes with a newer one.
 - Until a season's first challenge, correcting its opening start leaves carried starts alone.
 - The board and the season's screen name the season that starts were carried from, and no screen then says that everyone began on the opening start. If none was carried, no screen says that any were. While the box is ticked, the landlord's form names that season, or says that there are no starts to carry.
 

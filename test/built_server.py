@@ -10,6 +10,7 @@ import time
 import zipfile
 
 PASSWORD = "a-long-password"
+SETTINGS = {"ADMIN_EMAIL": "landlord@example.com", "ADMIN_PASSWORD": PASSWORD, "SMTP": "log"}
 
 
 class Client:
@@ -50,13 +51,12 @@ def starts(standings):
 
 
 @contextlib.contextmanager
-def running_server(saved_data=None):
+def running_server(saved_data=None, settings=SETTINGS):
     """Runs the server until the block ends, and then kills it. `saved_data` names a zip in test/."""
     if saved_data:
         with zipfile.ZipFile(pathlib.Path(__file__).with_name(saved_data)) as archive:
             archive.extractall()
 
-    settings = {"ADMIN_EMAIL": "landlord@example.com", "ADMIN_PASSWORD": PASSWORD, "SMTP": "log"}
     with open("server.log", "w") as log:
         command = [os.environ["PROGRAM"]]
         server = subprocess.Popen(command, env=os.environ | settings, stdout=log, stderr=log)

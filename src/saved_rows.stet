@@ -1,5 +1,6 @@
 // The saved rows, as other modules' claims speak of them. None of this is built, so it's no way
-// round access.stet. Nor does it call that file, whose slips the claims would then share.
+// round access.stet. Nor does it call the code that reads rows, whose slips the claims would then
+// share.
 part of state
 
 pub spec fn State.saved_player(self, id: Text) -> Player? { @players.row(id) }

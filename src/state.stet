@@ -68,7 +68,8 @@ GameIndexes is store.Indexes<Text, Game> {
 // A player's start in a season, and the game that last moved it.
 data MovedStart { start: Start, game_id: Text }
 
-// The tables are private, so other modules can only read them through access.stet.
+// The tables are private, so other modules can only read them through access.stet, starts.stet and
+// carrying.stet.
 pub type State {
   // By account id.
   players: store.Table<Text, Player, store.InMemory, PlayerIndexes> = store.Table(),

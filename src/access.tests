@@ -73,7 +73,6 @@ fn set_up_users(name: Str) -> Customer {
   expect signed_out.post("/_calls/sign_out", "").status() == 204
   leaver = landlord_called("left-{name}")
   rival = regular("rival-{name}")
-  _ = landlord.send(Server.people.list())  // The search takes its ids from replies.
   beat(rival, user)
   user.send(Server.moves.call_off(challenged(rival, user).seen()))
   _ = game_after(rival, user, [60, 45])

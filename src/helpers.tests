@@ -50,8 +50,13 @@ pub fn post_join(name: Str, code: Text?) -> Reply {
 
 // Returns someone who has been invited by the first landlord, followed the link and signed in.
 pub fn member(name: Str, role: Role) -> TestClient {
-  expect link_works(invite(signed_in("landlord"), name, role))
-  signed_in(name)
+  landlord = signed_in("landlord")
+  expect link_works(invite(landlord, name, role))
+  person = signed_in(name)
+
+  // The searches for bad requests take their ids from this list.
+  expect not person_listed(landlord, name).is_invited
+  person
 }
 
 pub fn regular(name: Str) -> TestClient { member(name, :regular) }

@@ -40,7 +40,6 @@ test "no generated request breaks a rule between seasons" (seed: Seed) {
 // the players free, and the names, limits and starts as they began.
 fn set_up_season(name: Str) -> Customer {
   (landlord, player, rival) = (signed_in("landlord"), regular(name), regular("rival-{name}"))
-  _ = landlord.send(Server.people.list())  // The search takes its ids from replies.
   end_any_season(landlord)
   terms = Terms { name, limits: tiny_limits }
   landlord.send(Server.seasons.open(terms))
